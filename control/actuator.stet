@@ -1,0 +1,35 @@
+// The command that the process is being given, and the limits that it has to stay within.
+
+pub type Actuator {
+  pub readonly low: F64,
+  pub readonly high: F64,
+
+  // The most that the command may change in one sample. It's infinite if there's no rate limit.
+  pub readonly max_step: F64,
+  pub readonly command: F64,
+}
+  claim @low.is_finite() and @high.is_finite() and @max_step > 0.0
+  claim @low <= @command <= @high
+
+pub fn Actuator.new(low: F64, high: F64, max_step: F64, command: F64) -> Actuator {
+  require low.is_finite(), high.is_finite(), max_step > 0.0, low <= command <= high
+
+  Actuator { low, high, max_step, command }
+}
+
+// Brings the command as close to the wanted one as the limits allow in one sample.
+pub fn Actuator.move_toward(edit self, wanted: F64) {
+  require not wanted.is_nan()
+
+  claim old @command - @max_step <= @command <= old @command + @max_step
+  claim identical(self, Actuator { ..old self, command: @command })
+
+  // The rate limit also holds for a caller who measures it by subtracting.
+  tested claim (@command - old @command).abs() <= @max_step
+
+  goal = wanted.clamp(@low, @high)
+  next = goal.clamp(@command - @max_step, @command + @max_step)
+
+  // Those sums may have been rounded to just past the limit.
+  @command = if (next - @command).abs() <= @max_step { next } else { next.nextafter(@command) }
+}
