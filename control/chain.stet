@@ -1,0 +1,49 @@
+// The state of a chain of integrators, which is all that the controller knows of a process.
+//
+// In this folder, time is counted in samples, and readings are scaled so that a command of 1 adds 1
+// to the first integrator in each sample. So neither the sample period nor the input's strength
+// appears, and a disturbance has the same units as a command.
+
+// Each order multiplies the rounding errors that reach the command by about ten, so an F64's 16
+// digits are used up by here.
+pub const max_order = 16
+
+pub type Order = Int where 1 <= it <= max_order
+pub type Terms = [F64; max_order + 1]
+
+// The first term is a position, and each later one is how much the one before it changes in a
+// sample. The term at `order` is the push that drives the rest, and those after it are unused.
+pub data Chain { order: Order, terms: Terms = [0.0; max_order + 1] }
+
+pub fn Chain.new(order: Order, position: F64 = 0.0, push: F64 = 0.0) -> Chain {
+  var chain = Chain { order }
+  chain.terms[0] = position
+  chain.terms[order] = push
+  chain
+}
+
+pub fn Chain.push(self) -> F64 { @terms[@order] }
+
+// Moves one sample ahead, driven by a command as well as the chain's own push.
+pub fn Chain.advance(edit self, command: F64) {
+  for k in 0..@order { @terms[k] += @terms[k + 1] }
+  @terms[@order - 1] += command
+}
+
+// Pascal's triangle, so `choose[n][k]` is a binomial coefficient.
+pub const choose = pascals_triangle()
+const triangle_size = 2 * max_order + 1
+
+fn pascals_triangle() -> [[F64; triangle_size]; triangle_size] {
+  var rows = [[0.0; triangle_size]; triangle_size]
+  for n in 0..triangle_size {
+    rows[n][0] = 1.0
+    for k in 1..=n { rows[n][k] = rows[n - 1][k - 1] + rows[n - 1][k] }
+  }
+
+  rows
+}
+
+// A pace is the share of an error that's removed in each sample. It stays between 0 and 1 however
+// high the speed, so a long sample period can't make a filter unstable.
+pub fn pace_of(radians_per_sample: F64) -> F64 { -(-radians_per_sample).expm1() }
