@@ -15,9 +15,8 @@ pub type Terms = [F64; max_order + 1]
 // sample. The term at `order` is the push that drives the rest, and those after it are unused.
 pub data Chain { order: Order, terms: Terms = [0.0; max_order + 1] }
 
-pub fn Chain.new(order: Order, position: F64 = 0.0, push: F64 = 0.0) -> Chain {
+pub fn Chain.new(order: Order, push: F64 = 0.0) -> Chain {
   var chain = Chain { order }
-  chain.terms[0] = position
   chain.terms[order] = push
   chain
 }

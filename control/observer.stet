@@ -5,10 +5,13 @@ import ./chain { Chain, Order, Terms, choose, max_order }
 
 pub type Observer { pub readonly estimate: Chain }
 
-// Starts with a process that's at rest.
-pub fn Observer.new(order: Order, reading: F64, disturbance: F64) -> Observer {
-  Observer { estimate: Chain(order, position: reading, push: disturbance) }
+// Starts with a process that's at rest at 0.
+pub fn Observer.new(order: Order, disturbance: F64) -> Observer {
+  Observer { estimate: Chain(order, push: disturbance) }
 }
+
+// Moves the starting point to the first reading, so that it doesn't look like a jump.
+pub fn Observer.start_at(edit self, reading: F64) { @estimate.terms[0] = reading }
 
 pub fn Observer.disturbance(self) -> F64 { @estimate.push() }
 

@@ -4,7 +4,7 @@ import ../tests/process { Process }
 test "commands alone never look like a disturbance" (seed: u32) {
   order = each(1..=6)
   var rng = random.new(seed), process = Process(order, gain: 1.0, period: 1.0)
-  var observer = Observer(order, reading: 0.0, disturbance: 0.0)
+  var observer = Observer(order, disturbance: 0.0)
   for _ in 0..40 {
     command = rng.normal()
     process.run(command)
@@ -16,7 +16,7 @@ test "commands alone never look like a disturbance" (seed: u32) {
 test "at full pace, a load is found exactly in one sample for each unknown" {
   order = each(1..=8)
   var process = Process { gain: 1.0, period: 1.0, state: List.filled(order, 3.0), load: 0.7 }
-  var observer = Observer(order, reading: 0.0, disturbance: 0.0)
+  var observer = Observer(order, disturbance: 0.0)
   for _ in 0..=order {
     process.run(0.2)
     observer.observe(Gains(order, 1.0), 0.2, process.output())
@@ -29,7 +29,7 @@ test "the error in the estimate has all its poles at 1 - pace" {
   order = each(1..=6)
   pace = each(0.2, 0.7)
   var process = Process { ..Process(order, gain: 1.0, period: 1.0), load: 1.0 }
-  var observer = Observer(order, reading: 0.0, disturbance: 0.0), errors = List<F64>()
+  var observer = Observer(order, disturbance: 0.0), errors = List<F64>()
   for _ in 0..12 {
     process.run(0.0)
     observer.observe(Gains(order, pace), 0.0, process.output())

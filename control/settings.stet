@@ -1,0 +1,82 @@
+// What a user says about the process, and the checks on it.
+
+import ./chain { Order, max_order, pace_of }
+
+// Speeds are in radians per second.
+pub data Settings {
+  // How many integrations lie between command and reading. It's 1 from a heater's power to its
+  // temperature, and 2 from a motor's torque to its angle.
+  order: Int,
+
+  // Roughly how much a command of 1 adds to the reading's rate of change (at order 1), to its
+  // acceleration (at order 2), and so on. Its sign has to be right.
+  input_strength: F64,
+
+  // The seconds between updates.
+  sample_period: F64,
+
+  // How quickly the reading is brought to its target.
+  response_speed: F64,
+
+  // How quickly a disturbance is noticed. It's usually 5 to 10 times the response speed.
+  observer_speed: F64,
+
+  min_command: F64,
+  max_command: F64,
+
+  // The most that the command may change in a second.
+  max_command_rate: F64 = F64.infinity(),
+
+  // The command before the first update, which is assumed to be holding the process still.
+  initial_command: F64 = 0.0,
+}
+
+pub table BadSetting | message: Str {
+  order              | "order must be from 1 to 16"
+  input_strength     | "input_strength must be finite, and not 0"
+  sample_period      | "sample_period must be finite and above 0"
+  response_speed     | "response_speed must be finite and above 0"
+  observer_speed     | "observer_speed must be finite and above 0"
+  command_range      | "min_command must be below max_command, and both must be within 1e100 of 0"
+  max_command_rate   | "max_command_rate must let the command move"
+  initial_command    | "initial_command must be from min_command to max_command"
+  out_of_scale       | "a speed or input_strength is too extreme for this order and sample_period"
+}
+
+pub BadSetting is Shown {
+  fn text(self) -> Text { @message }
+}
+
+pub fn Settings.check(self) fails BadSetting {
+  if Order.of(@order) is none { fail :order }
+  if not is_positive(@input_strength.abs()) { fail :input_strength }
+  if not is_positive(@sample_period) { fail :sample_period }
+  if not is_positive(@response_speed) { fail :response_speed }
+  if not is_positive(@observer_speed) { fail :observer_speed }
+  if not (is_in_scale(@min_command) and is_in_scale(@max_command) and @min_command < @max_command) {
+    fail :command_range
+  }
+
+  if not (@max_command_step() > 0.0) { fail :max_command_rate }
+  if not (@min_command <= @initial_command <= @max_command) { fail :initial_command }
+
+  slowest = min(@response_speed, @observer_speed)
+  smallest_gain = @pace(slowest).powi(@order + 1)
+  if not (is_usable_factor(@reading_unit()) and is_usable_factor(smallest_gain)) {
+    fail :out_of_scale
+  }
+}
+
+pub fn Settings.max_command_step(self) -> F64 { @max_command_rate * @sample_period }
+
+pub fn Settings.pace(self, speed: F64) -> F64 { pace_of(speed * @sample_period) }
+
+// Dividing a reading by this gives it a chain's units.
+pub fn Settings.reading_unit(self) -> F64 { @input_strength * @sample_period.powi(@order) }
+
+// Whether a number can be amplified by a filter and then squared, without overflowing an F64.
+pub fn is_in_scale(number: F64) -> Bool { number.abs() <= 1e100 }
+
+fn is_usable_factor(factor: F64) -> Bool { is_in_scale(factor) and is_in_scale(1.0 / factor) }
+
+fn is_positive(number: F64) -> Bool { number.is_finite() and number > 0.0 }

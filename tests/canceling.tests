@@ -1,0 +1,58 @@
+import adrc { Settings }
+import ./rig { Rig, usual_settings }
+
+test "a steady load is found and canceled, with the strength wrong by a factor of two" {
+  var rig = Rig(usual_settings(each(1, 2)), strength_ratio: each(0.5, 1.0, 2.0))
+  rig.process.load = each(-0.6, 0.3)
+  rig.run(target: 0.5, samples: 1500)
+  expect rig.process.output().is_near(0.5, 1e-6)
+  expect rig.controller.disturbance().is_near(rig.process.load, 1e-6)
+}
+
+test "higher orders cancel a load too, given a closer strength" {
+  var rig = Rig(usual_settings(each(3, 4)), strength_ratio: each(0.75, 1.0, 1.25))
+  rig.process.load = 0.2
+  rig.run(target: 0.5, samples: 2500)
+  expect rig.process.output().is_near(0.5, 1e-6)
+}
+
+test "every order cancels a light load, given the exact strength" {
+  var rig = Rig(Settings { ..usual_settings(each(1..=16)), observer_speed: 6.0 })
+  rig.process.load = 1e-6
+  rig.run(target: 0.0, samples: 4000)
+  expect rig.process.output().is_near(0.0, 1e-12)
+  expect rig.controller.disturbance().is_near(1e-6, 1e-12)
+}
+
+test "an input that works backward is controlled" {
+  var rig = Rig(Settings { ..usual_settings(2), input_strength: -4.0 })
+  rig.process.load = 0.4
+  rig.run(target: 0.5, samples: 1500)
+  expect rig.process.output().is_near(0.5, 1e-6)
+  expect rig.controller.disturbance().is_near(0.4, 1e-6)
+}
+
+test "speeds far above the sample rate are still stable" {
+  var rig =
+    Rig(Settings { ..usual_settings(each(1..=3)), response_speed: 1e6, observer_speed: 1e7 })
+  rig.process.load = 0.01
+  rig.run(target: 0.0, samples: 100)
+  expect rig.process.output().is_near(0.0, 1e-12)
+}
+
+test "a spring and friction that the controller isn't told of are canceled" {
+  var rig = Rig(usual_settings(2))
+  for _ in 0..2000 {
+    rig.process.load = -1.5 * rig.process.state[0] - 0.5 * rig.process.state[1]
+    rig.step(target: 0.5)
+  }
+
+  expect rig.process.output().is_near(0.5, 1e-6)
+}
+
+test "taking over a process that's being held still doesn't bump it" {
+  var rig = Rig(Settings { ..usual_settings(each(1..=3)), initial_command: 0.4 })
+  rig.process.state[0] = 20.0
+  rig.process.load = -0.4
+  expect rig.run(target: 20.0, samples: 100).all(output => output == 20.0)
+}

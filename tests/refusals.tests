@@ -1,0 +1,56 @@
+import adrc { Controller, Settings }
+import ./rig { Rig, usual_settings }
+
+const good = usual_settings(2)
+
+test "a setting that has to be positive is refused by name" {
+  bad = each(0.0, -1.0, F64.nan(), F64.infinity())
+  expect Controller(Settings { ..good, sample_period: bad }) fails :sample_period
+  expect Controller(Settings { ..good, response_speed: bad }) fails :response_speed
+  expect Controller(Settings { ..good, observer_speed: bad }) fails :observer_speed
+}
+
+test "a bad order is refused" {
+  expect Controller(Settings { ..good, order: each(-1, 0, 17, Int.max_value()) }) fails :order
+}
+
+test "a bad strength is refused" {
+  bad = each(0.0, F64.nan(), -F64.infinity())
+  expect Controller(Settings { ..good, input_strength: bad }) fails :input_strength
+}
+
+test "a range that leaves no room for a command is refused" {
+  bad = each(1.0, 2.0, F64.nan(), -F64.infinity())
+  expect Controller(Settings { ..good, min_command: bad }) fails :command_range
+  expect Controller(Settings { ..good, max_command: -bad }) fails :command_range
+}
+
+test "a rate limit that would freeze the command is refused" {
+  bad = each(0.0, -1.0, F64.nan())
+  expect Controller(Settings { ..good, max_command_rate: bad }) fails :max_command_rate
+}
+
+test "an initial command outside the limits is refused" {
+  bad = each(-1.5, 1.5, F64.nan())
+  expect Controller(Settings { ..good, initial_command: bad }) fails :initial_command
+}
+
+test "settings whose gains would overflow or vanish are refused" {
+  expect Controller(Settings { ..good, sample_period: 1e-200 }) fails :out_of_scale
+  expect Controller(Settings { ..good, input_strength: 1e300 }) fails :out_of_scale
+  expect Controller(Settings { ..good, response_speed: 1e-200 }) fails :out_of_scale
+}
+
+test "a refused update changes nothing" {
+  var rig = Rig(good), undisturbed = Rig(good)
+  rig.run(target: 1.0, samples: 10)
+  bad = each(F64.nan(), F64.infinity(), F64.min_value())
+  expect rig.controller.update(bad, 0.0) fails :target
+  expect rig.controller.update(0.0, bad) fails :reading
+  expect rig.run(target: 1.0, samples: 10) == undisturbed.run(target: 1.0, samples: 20)[10..]
+}
+
+test "a refusal says what's wrong" {
+  expect "{adrc.BadSetting.order}" == "order must be from 1 to 16"
+  expect "{adrc.BadInput.reading}" == "the reading is NaN, infinite or too large to compute with"
+}
