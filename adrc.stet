@@ -67,6 +67,9 @@ pub fn Controller.update(edit self, target: F64, reading: F64) -> F64 fails BadI
   claim succeeds == (@accepts(target) and @accepts(reading))
   claim if fails { identical(self, old self) }
 
+  // The observer is told the command after its limits, or what they cut off would look like a load.
+  claim before Observer.observe(_, _, held, _) { identical(held, (old self).command()) }
+
   if not @accepts(target) { fail :target }
   if not @accepts(reading) { fail :reading }
 
@@ -90,14 +93,14 @@ fn Controller.accepts(self, input: F64) -> Bool {
 
 fn Controller.observe(edit self, reading: F64) {
   gains = Gains(@settings.order, @settings.pace(@settings.observer_speed))
-
-  // This has to be the command after its limits, or what they cut off would look like a load.
   @observer.observe(gains, @actuator.command, reading)
 }
 
 fn Controller.steer(edit self, target: F64) {
   var error = copy @observer.estimate
   error.terms[0] -= target
-  correction = feedback.correction(error, @settings.pace(@settings.response_speed))
+  error.terms[error.order] += @command()
+  spare = @actuator.spare(@disturbance())
+  correction = feedback.correction(error, @settings.pace(@settings.response_speed), spare)
   @actuator.move_toward(correction - @disturbance())
 }

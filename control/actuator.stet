@@ -1,5 +1,11 @@
 // The command that the process is being given, and the limits that it has to stay within.
 
+import ./feedback { Budget }
+
+// With no budget at all, an actuator that rests at a limit, as a cold heater does, would never be
+// asked to leave it.
+const least_spare_share = 0.05
+
 pub type Actuator {
   pub readonly low: F64,
   pub readonly high: F64,
@@ -15,6 +21,12 @@ pub fn Actuator.new(low: F64, high: F64, max_step: F64, command: F64) -> Actuato
   require low.is_finite(), high.is_finite(), max_step > 0.0, low <= command <= high
 
   Actuator { low, high, max_step, command }
+}
+
+// What's left, in both directions, for moving the process once a disturbance has been canceled.
+pub fn Actuator.spare(self, disturbance: F64) -> Budget {
+  room = min(@high + disturbance, -disturbance - @low)
+  Budget { push: max(room, least_spare_share * (@high - @low)), step: @max_step }
 }
 
 // Brings the command as close to the wanted one as the limits allow in one sample.
