@@ -6,6 +6,7 @@ pub module
 import ./control/actuator { Actuator }
 import ./control/feedback
 import ./control/observer { Gains, Observer }
+import ./control/profile { Profile }
 import ./control/settings as setup
 
 pub type Settings = setup.Settings
@@ -25,6 +26,7 @@ pub type Controller {
   pub readonly sample_count: Int = 0,
   actuator: Actuator,
   observer: Observer,
+  profile: Profile,
 }
   claim @actuator.low == @settings.min_command and @actuator.high == @settings.max_command
   claim @actuator.max_step == @settings.max_command_rate * @settings.sample_period
@@ -46,6 +48,7 @@ pub fn Controller.new(settings: Settings) -> Controller fails BadSetting {
       command: settings.initial_command,
     ),
     observer: Observer(settings.order, disturbance: -settings.initial_command),
+    profile: Profile(settings.order),
   }
 }
 
@@ -74,7 +77,11 @@ pub fn Controller.update(edit self, target: F64, reading: F64) -> F64 fails BadI
   if not @accepts(reading) { fail :reading }
 
   unit = @settings.reading_unit()
-  if @sample_count == 0 { @observer.start_at(reading / unit) }
+  if @sample_count == 0 {
+    @observer.start_at(reading / unit)
+    @profile.start_at(reading / unit)
+  }
+
   @observe(reading / unit)
   @steer(target / unit)
   @sample_count += 1
@@ -87,6 +94,10 @@ pub fn Controller.command(self) -> F64 { @actuator.command }
 // The estimate of the hidden push, in the command's units. A command of minus this cancels it.
 pub fn Controller.disturbance(self) -> F64 { @observer.disturbance() }
 
+// How far the smooth path to the target has got, in the reading's units. It's 0 until the first
+// update, and starts from that update's reading.
+pub fn Controller.shaped_target(self) -> F64 { @profile.path.reading() * @settings.reading_unit() }
+
 fn Controller.accepts(self, input: F64) -> Bool {
   setup.is_in_scale(input / @settings.reading_unit())
 }
@@ -97,10 +108,14 @@ fn Controller.observe(edit self, reading: F64) {
 }
 
 fn Controller.steer(edit self, target: F64) {
-  var error = copy @observer.estimate
-  error.terms[0] -= target
-  error.terms[error.order] += @command()
+  pace = @settings.pace(@settings.response_speed)
   spare = @actuator.spare(@disturbance())
-  correction = feedback.correction(error, @settings.pace(@settings.response_speed), spare)
-  @actuator.move_toward(correction - @disturbance())
+  @profile.advance(target, pace, spare)
+
+  // The process is driven by the command as well as the disturbance, so both count as its push.
+  var error = @observer.estimate.minus(@profile.path)
+  error.terms[error.order] += @command()
+
+  correction = feedback.correction(error, pace, spare)
+  @actuator.move_toward(@profile.path.push() + correction - @disturbance())
 }

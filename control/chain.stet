@@ -23,10 +23,41 @@ pub fn Chain.new(order: Order, push: F64 = 0.0) -> Chain {
 
 pub fn Chain.push(self) -> F64 { @terms[@order] }
 
+// What a sensor would read from a process in this state.
+pub fn Chain.reading(self) -> F64 {
+  var reading = 0.0
+  for k in 0..@order { reading += reading_weights[@order][k] * @terms[k] }
+  reading
+}
+
+pub fn Chain.minus(self, other: Chain) -> Chain {
+  var difference = self
+  for k in 0..=@order { difference.terms[k] -= other.terms[k] }
+  difference
+}
+
 // Moves one sample ahead, driven by a command as well as the chain's own push.
 pub fn Chain.advance(edit self, command: F64) {
   for k in 0..@order { @terms[k] += @terms[k + 1] }
   @terms[@order - 1] += command
+}
+
+// A real process keeps moving between samples, while a chain moves in steps. If each command is
+// held for a whole sample, the real reading is exactly this mix of the chain's terms.
+pub const reading_weights = all_reading_weights()
+
+// Term k of order n has the weight (n - k)! S(n, n - k) / n!, where S is a Stirling number of the
+// second kind. For order 3, that's 1, 1 and 1/6.
+fn all_reading_weights() -> [Terms; max_order + 1] {
+  var rows = [[0.0; max_order + 1]; max_order + 1]
+  for n in 1..=max_order {
+    rows[n][0] = 1.0
+    for k in 1..n {
+      rows[n][k] = (rows[n - 1][k - 1] + rows[n - 1][k]) * F64(n - k) / F64(n)
+    }
+  }
+
+  rows
 }
 
 // Pascal's triangle, so `choose[n][k]` is a binomial coefficient.

@@ -13,7 +13,7 @@ pub fn correction(error: Chain, top_pace: F64, budget: Budget) -> F64 {
 // Returns the fastest pace at which no term of an error asks for more than the budget. At a fixed
 // pace, a large error builds up more speed than a limited actuator can take away in time, and the
 // process may then swing further on every pass.
-fn affordable_pace(error: Chain, top_pace: F64, budget: Budget) -> F64 {
+pub fn affordable_pace(error: Chain, top_pace: F64, budget: Budget) -> F64 {
   var pace = top_pace
   for k in 0..=error.order {
     size = choose[error.order][k] * error.terms[k].abs()
@@ -34,7 +34,7 @@ fn slowed_to_fit(pace: F64, size: F64, power: Int, limit: F64) -> F64 {
 }
 
 // Returns the change to the last of these terms that puts all their poles at 1 - pace.
-fn critically_damped(terms: [F64], pace: F64) -> F64 {
+pub fn critically_damped(terms: [F64], pace: F64) -> F64 {
   var change = 0.0
   for k, term in terms { change = (change - choose[terms.size][k] * term) * pace }
   change

@@ -1,0 +1,65 @@
+import adrc { Settings }
+import ./rig { Rig, usual_settings }
+
+test "the process follows a path that runs straight to the target" {
+  rate = each(0.5, F64.infinity())
+  var rig = Rig(Settings { ..usual_settings(each(2..=4)), max_command_rate: rate })
+  target = each(0.5, 100.0)
+  for _ in 0..4500 {
+    before = rig.process.output()
+    after = rig.step(target)
+    expect rig.controller.shaped_target().is_near(before, 1e-7)
+    expect before - 1e-9 <= after <= target + 1e-9
+    expect rig.controller.command().abs() <= 0.6
+  }
+
+  expect rig.process.output().is_near(target, 1e-6)
+}
+
+test "a jump in the target doesn't make the command jump" {
+  var rig = Rig(usual_settings(each(1..=3)))
+  for sample in 0..600 {
+    previous = rig.controller.command()
+    rig.step(target: if sample < 100 { 1.0 } else { 0.0 })
+
+    // Unshaped, it would jump by 1.
+    expect rig.controller.command().is_near(previous, 0.03)
+  }
+}
+
+test "the path starts from the first reading" {
+  var rig = Rig(usual_settings(2))
+  rig.process.state[0] = 20.0
+  rig.step(target: 80.0)
+  expect rig.controller.shaped_target().is_near(20.0, 1e-12)
+}
+
+test "a first-order process runs flat out to a far target, and stops there" {
+  var rig = Rig(usual_settings(1))
+  rig.run(target: 30.0, samples: 500)
+  expect rig.controller.command() == 1.0
+  expect rig.controller.disturbance().is_near(0.0, 1e-9)
+  expect rig.run(target: 30.0, samples: 2000).all(output => output <= 30.0)
+  expect rig.process.output().is_near(30.0, 1e-6)
+}
+
+test "a heavy weight is lowered no faster than it can be stopped" {
+  var rig = Rig(Settings { ..usual_settings(2), initial_command: 0.85 }, each(0.5, 1.0, 2.0))
+  rig.process.load = -0.85
+  expect rig.run(target: -30.0, samples: 4000).all(height => height >= -30.01)
+  expect rig.process.output().is_near(-30.0, 1e-6)
+}
+
+test "the path stops at its target even if friction uses up the actuator on the way" {
+  var rig = Rig(usual_settings(2))
+  friction = each(0.05, 0.2, 1.0)
+  for _ in 0..8000 {
+    rig.process.load = -friction * rig.process.state[1]
+
+    // The estimate trails the friction as that falls, which costs up to a thousandth of the move.
+    expect rig.step(target: 50.0) <= 50.05
+    expect rig.controller.shaped_target() <= 50.0
+  }
+
+  expect rig.process.output().is_near(50.0, 1e-6)
+}
