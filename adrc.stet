@@ -5,6 +5,7 @@ pub module
 
 import ./control/actuator { Actuator }
 import ./control/feedback
+import ./control/noise { NoiseGauge, speed_for_jitter }
 import ./control/observer { Gains, Observer }
 import ./control/profile { Profile }
 import ./control/settings as setup
@@ -24,12 +25,17 @@ pub type Controller {
 
   // How many updates have been accepted. They're numbered from 0, so this is the next one's number.
   pub readonly sample_count: Int = 0,
+
+  // How fast the observer is running now, in radians per second.
+  pub readonly observer_speed: F64,
   actuator: Actuator,
+  gauge: NoiseGauge,
   observer: Observer,
   profile: Profile,
 }
   claim @actuator.low == @settings.min_command and @actuator.high == @settings.max_command
   claim @actuator.max_step == @settings.max_command_rate * @settings.sample_period
+  claim @settings.min_observer_speed <= @observer_speed <= @settings.observer_speed
 
 pub fn Controller.new(settings: Settings) -> Controller fails BadSetting {
   claim if succeeds {
@@ -39,15 +45,19 @@ pub fn Controller.new(settings: Settings) -> Controller fails BadSetting {
   claim if succeeds { result.command() == settings.initial_command }
 
   settings.check()
+  disturbance = -settings.initial_command
+  top_speed = settings.observer_speed * settings.sample_period
   Controller {
     settings,
+    observer_speed: settings.observer_speed,
     actuator: Actuator(
       low: settings.min_command,
       high: settings.max_command,
       max_step: settings.max_command_step(),
       command: settings.initial_command,
     ),
-    observer: Observer(settings.order, disturbance: -settings.initial_command),
+    gauge: NoiseGauge(settings.order, disturbance, top_speed),
+    observer: Observer(settings.order, disturbance),
     profile: Profile(settings.order),
   }
 }
@@ -94,6 +104,9 @@ pub fn Controller.command(self) -> F64 { @actuator.command }
 // The estimate of the hidden push, in the command's units. A command of minus this cancels it.
 pub fn Controller.disturbance(self) -> F64 { @observer.disturbance() }
 
+// The standard deviation of the recent noise in the readings, in their own units.
+pub fn Controller.noise(self) -> F64 { @gauge.deviation() * @settings.reading_unit().abs() }
+
 // How far the smooth path to the target has got, in the reading's units. It's 0 until the first
 // update, and starts from that update's reading.
 pub fn Controller.shaped_target(self) -> F64 { @profile.path.reading() * @settings.reading_unit() }
@@ -103,8 +116,17 @@ fn Controller.accepts(self, input: F64) -> Bool {
 }
 
 fn Controller.observe(edit self, reading: F64) {
-  gains = Gains(@settings.order, @settings.pace(@settings.observer_speed))
-  @observer.observe(gains, @actuator.command, reading)
+  @gauge.measure(@command(), reading)
+  @observer_speed = speed_in_noise(@settings, @gauge.deviation())
+  gains = Gains(@settings.order, @settings.pace(@observer_speed))
+  @observer.observe(gains, @command(), reading)
+}
+
+// The fastest observer speed in the user's range that keeps the jitter within its share.
+fn speed_in_noise(settings: Settings, deviation: F64) -> F64 {
+  jitter = settings.jitter_share * settings.command_range()
+  speed = speed_for_jitter(settings.order, deviation, jitter) / settings.sample_period
+  speed.max_ignoring_nan(settings.min_observer_speed).min_ignoring_nan(settings.observer_speed)
 }
 
 fn Controller.steer(edit self, target: F64) {

@@ -21,6 +21,9 @@ pub data Settings {
   // How quickly a disturbance is noticed. It's usually 5 to 10 times the response speed.
   observer_speed: F64,
 
+  // Noise slows the observer from observer_speed, but never to less than this.
+  min_observer_speed: F64,
+
   min_command: F64,
   max_command: F64,
 
@@ -29,6 +32,10 @@ pub data Settings {
 
   // The command before the first update, which is assumed to be holding the process still.
   initial_command: F64 = 0.0,
+
+  // How much noise may shake the estimate of the disturbance before the observer is slowed. It's a
+  // standard deviation, as a share of the command's range.
+  jitter_share: F64 = 0.01,
 }
 
 pub table BadSetting | message: Str {
@@ -37,9 +44,11 @@ pub table BadSetting | message: Str {
   sample_period      | "sample_period must be finite and above 0"
   response_speed     | "response_speed must be finite and above 0"
   observer_speed     | "observer_speed must be finite and above 0"
+  min_observer_speed | "min_observer_speed must be above 0, and at most observer_speed"
   command_range      | "min_command must be below max_command, and both must be within 1e100 of 0"
   max_command_rate   | "max_command_rate must let the command move"
   initial_command    | "initial_command must be from min_command to max_command"
+  jitter_share       | "jitter_share must be finite and above 0"
   out_of_scale       | "a speed or input_strength is too extreme for this order and sample_period"
 }
 
@@ -53,19 +62,23 @@ pub fn Settings.check(self) fails BadSetting {
   if not is_positive(@sample_period) { fail :sample_period }
   if not is_positive(@response_speed) { fail :response_speed }
   if not is_positive(@observer_speed) { fail :observer_speed }
+  if not (0.0 < @min_observer_speed <= @observer_speed) { fail :min_observer_speed }
   if not (is_in_scale(@min_command) and is_in_scale(@max_command) and @min_command < @max_command) {
     fail :command_range
   }
 
   if not (@max_command_step() > 0.0) { fail :max_command_rate }
   if not (@min_command <= @initial_command <= @max_command) { fail :initial_command }
+  if not is_positive(@jitter_share) { fail :jitter_share }
 
-  slowest = min(@response_speed, @observer_speed)
+  slowest = min(@response_speed, @min_observer_speed)
   smallest_gain = @pace(slowest).powi(@order + 1)
   if not (is_usable_factor(@reading_unit()) and is_usable_factor(smallest_gain)) {
     fail :out_of_scale
   }
 }
+
+pub fn Settings.command_range(self) -> F64 { @max_command - @min_command }
 
 pub fn Settings.max_command_step(self) -> F64 { @max_command_rate * @sample_period }
 

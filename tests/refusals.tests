@@ -8,6 +8,13 @@ test "a setting that has to be positive is refused by name" {
   expect Controller(Settings { ..good, sample_period: bad }) fails :sample_period
   expect Controller(Settings { ..good, response_speed: bad }) fails :response_speed
   expect Controller(Settings { ..good, observer_speed: bad }) fails :observer_speed
+  expect Controller(Settings { ..good, min_observer_speed: bad }) fails :min_observer_speed
+  expect Controller(Settings { ..good, jitter_share: bad }) fails :jitter_share
+}
+
+test "the observer's range may be one speed, but not upside down" {
+  expect Controller(Settings { ..good, min_observer_speed: 15.0 }) succeeds
+  expect Controller(Settings { ..good, min_observer_speed: 15.1 }) fails :min_observer_speed
 }
 
 test "a bad order is refused" {

@@ -1,6 +1,7 @@
 // A controller wired to a simulated process.
 
 import adrc { Controller, Settings }
+import random
 import ./process { Process }
 
 // The input's strength grows with the order so that, at any order, a move of about 1 at the
@@ -12,12 +13,20 @@ pub fn usual_settings(order: Int) -> Settings {
     sample_period: 0.01,
     response_speed: 2.0,
     observer_speed: 15.0,
+    min_observer_speed: 4.0,
     min_command: -1.0,
     max_command: 1.0,
   }
 }
 
-pub data Rig { controller: Controller, process: Process }
+pub data Rig {
+  controller: Controller,
+  process: Process,
+
+  // The standard deviation of the white noise that's added to each reading.
+  noise: F64 = 0.0,
+  rng: random.Rng = random.new(1),
+}
 
 // The process is `strength_ratio` times as strong as the controller is told.
 pub fn Rig.new(settings: Settings, strength_ratio: F64 = 1.0) -> Rig {
@@ -30,7 +39,8 @@ pub fn Rig.new(settings: Settings, strength_ratio: F64 = 1.0) -> Rig {
 
 // Returns the process's output after the sample.
 pub fn Rig.step(edit self, target: F64) -> ignorable F64 {
-  @process.run(@controller.update(target, @process.output()))
+  reading = @process.output() + @noise * @rng.normal()
+  @process.run(@controller.update(target, reading))
   @process.output()
 }
 
