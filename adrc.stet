@@ -5,13 +5,15 @@ pub module
 
 import ./control/actuator { Actuator }
 import ./control/feedback
-import ./control/noise { NoiseGauge, speed_for_jitter }
+import ./control/load_watch { LoadWatch, Observation, are_apart }
+import ./control/noise { NoiseGauge, jitter_at_speed, speed_for_jitter }
 import ./control/observer { Gains, Observer }
 import ./control/profile { Profile }
 import ./control/settings as setup
 
 pub type Settings = setup.Settings
 pub type BadSetting = setup.BadSetting
+pub type LoadChange = load_watch.LoadChange
 
 // Says which argument of an update was NaN, infinite or too large to compute with.
 pub type BadInput = target | reading
@@ -32,10 +34,12 @@ pub type Controller {
   gauge: NoiseGauge,
   observer: Observer,
   profile: Profile,
+  loads: LoadWatch,
 }
   claim @actuator.low == @settings.min_command and @actuator.high == @settings.max_command
   claim @actuator.max_step == @settings.max_command_rate * @settings.sample_period
   claim @settings.min_observer_speed <= @observer_speed <= @settings.observer_speed
+  claim @loads.sample_count == @sample_count
 
 pub fn Controller.new(settings: Settings) -> Controller fails BadSetting {
   claim if succeeds {
@@ -47,6 +51,7 @@ pub fn Controller.new(settings: Settings) -> Controller fails BadSetting {
   settings.check()
   disturbance = -settings.initial_command
   top_speed = settings.observer_speed * settings.sample_period
+  threshold = settings.load_change_share * settings.command_range()
   Controller {
     settings,
     observer_speed: settings.observer_speed,
@@ -59,6 +64,7 @@ pub fn Controller.new(settings: Settings) -> Controller fails BadSetting {
     gauge: NoiseGauge(settings.order, disturbance, top_speed),
     observer: Observer(settings.order, disturbance),
     profile: Profile(settings.order),
+    loads: LoadWatch(settings.order, disturbance, threshold),
   }
 }
 
@@ -94,7 +100,6 @@ pub fn Controller.update(edit self, target: F64, reading: F64) -> F64 fails BadI
 
   @observe(reading / unit)
   @steer(target / unit)
-  @sample_count += 1
   @command()
 }
 
@@ -111,6 +116,22 @@ pub fn Controller.noise(self) -> F64 { @gauge.deviation() * @settings.reading_un
 // update, and starts from that update's reading.
 pub fn Controller.shaped_target(self) -> F64 { @profile.path.reading() * @settings.reading_unit() }
 
+// The sudden load changes that have been logged and not yet taken, oldest first.
+pub fn Controller.load_changes(self) -> [LoadChange] {
+  claim are_apart(result)
+  claim every change in result { 0 <= change.start <= change.end < @sample_count }
+
+  @loads.changes
+}
+
+// Returns the log and empties it, so that it needn't grow for as long as a program runs.
+pub fn Controller.take_load_changes(edit self) -> List<LoadChange> {
+  claim identical(result[..], (old self).load_changes()) and @load_changes().is_empty()
+  claim identical(self, Controller { ..old self, loads: @loads })
+
+  @loads.take_changes()
+}
+
 fn Controller.accepts(self, input: F64) -> Bool {
   setup.is_in_scale(input / @settings.reading_unit())
 }
@@ -118,8 +139,15 @@ fn Controller.accepts(self, input: F64) -> Bool {
 fn Controller.observe(edit self, reading: F64) {
   @gauge.measure(@command(), reading)
   @observer_speed = speed_in_noise(@settings, @gauge.deviation())
-  gains = Gains(@settings.order, @settings.pace(@observer_speed))
+  pace = @settings.pace(@observer_speed)
+  gains = Gains(@settings.order, pace)
   @observer.observe(gains, @command(), reading)
+
+  speed = @observer_speed * @settings.sample_period
+  jitter = jitter_at_speed(@settings.order, @gauge.deviation(), speed)
+  seen = Observation { pace, command: @command(), disturbance: @disturbance(), jitter }
+  @loads.watch(gains, seen)
+  @sample_count += 1
 }
 
 // The fastest observer speed in the user's range that keeps the jitter within its share.

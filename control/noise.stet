@@ -50,8 +50,11 @@ pub fn NoiseGauge.deviation(self) -> F64 { @variance.sqrt() }
 // speed in radians per sample, an observer of order n has
 //
 //   jitter^2 = noise^2 * choose(2n, n) * tanh(speed / 2)^(2n + 1)
-//
-// This solves that for the speed. It's infinite if no speed would cause so much jitter.
+pub fn jitter_at_speed(order: Order, noise: F64, speed: F64) -> F64 {
+  noise * (choose[2 * order][order] * (speed / 2.0).tanh().powi(2 * order + 1)).sqrt()
+}
+
+// The inverse of jitter_at_speed. It's infinite if no speed would cause so much jitter.
 pub fn speed_for_jitter(order: Order, noise: F64, jitter: F64) -> F64 {
   most = noise * choose[2 * order][order].sqrt()
   if most <= jitter { return F64.infinity() }

@@ -36,6 +36,9 @@ pub data Settings {
   // How much noise may shake the estimate of the disturbance before the observer is slowed. It's a
   // standard deviation, as a share of the command's range.
   jitter_share: F64 = 0.01,
+
+  // The smallest load change that's logged, as a share of the command's range.
+  load_change_share: F64 = 0.1,
 }
 
 pub table BadSetting | message: Str {
@@ -49,6 +52,7 @@ pub table BadSetting | message: Str {
   max_command_rate   | "max_command_rate must let the command move"
   initial_command    | "initial_command must be from min_command to max_command"
   jitter_share       | "jitter_share must be finite and above 0"
+  load_change_share  | "load_change_share must be finite and above 0"
   out_of_scale       | "a speed or input_strength is too extreme for this order and sample_period"
 }
 
@@ -70,6 +74,7 @@ pub fn Settings.check(self) fails BadSetting {
   if not (@max_command_step() > 0.0) { fail :max_command_rate }
   if not (@min_command <= @initial_command <= @max_command) { fail :initial_command }
   if not is_positive(@jitter_share) { fail :jitter_share }
+  if not is_positive(@load_change_share) { fail :load_change_share }
 
   slowest = min(@response_speed, @min_observer_speed)
   smallest_gain = @pace(slowest).powi(@order + 1)

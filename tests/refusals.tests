@@ -10,6 +10,7 @@ test "a setting that has to be positive is refused by name" {
   expect Controller(Settings { ..good, observer_speed: bad }) fails :observer_speed
   expect Controller(Settings { ..good, min_observer_speed: bad }) fails :min_observer_speed
   expect Controller(Settings { ..good, jitter_share: bad }) fails :jitter_share
+  expect Controller(Settings { ..good, load_change_share: bad }) fails :load_change_share
 }
 
 test "the observer's range may be one speed, but not upside down" {

@@ -1,0 +1,171 @@
+// Watches the estimate of the disturbance, and logs its sudden changes.
+//
+// When the estimate leaves its recent level, the watch waits for the observer to settle, and logs
+// a change if the estimate is then far enough from where it was. Its times are in the observer's
+// time constants, so they stretch when noise slows the observer.
+
+import ./chain { Order }
+import ./observer { Gains, Observer }
+
+// The input's real strength may be this many times larger or smaller than the user's guess.
+const strength_error = 2.0
+
+// A change is suspected once this share of the threshold has shown.
+const onset_share = 0.25
+
+// A change has to be this many times the jitter to be suspected, and twice that to be logged.
+const noise_margin = 4.0
+
+// A change that's still in doubt after this many settling times is dropped.
+const patience = 4.0
+
+// `start` is the sample at which a change was first noticed, and `end` is the one by which the
+// estimate had settled. `before` and `after` are the disturbance, in the command's units.
+pub data LoadChange { start: Int, end: Int, before: F64, after: F64 }
+
+// The two pushes on the process, each seen with the observer's lag.
+data Level { disturbance: F64, command: F64 }
+
+// `recent` trails the level, so that a slow drift never gets far from it. By the time that a change
+// is noticed, it has absorbed some of it, so changes are measured from `earlier`, which trails it.
+data History { recent: Level, earlier: Level }
+
+// A change that may be under way. `jitter` is the most that there has been since it started.
+data Suspect { start: Int, before: Level, jitter: F64, age: F64 = 0.0 }
+
+// While it's starting, the observer is finding a load that was there all along.
+type Phase = starting(F64) | steady | settling(Suspect)
+
+pub type LoadWatch {
+  pub readonly changes: List<LoadChange> = [],
+  pub readonly sample_count: Int = 0,
+  order: Order,
+  threshold: F64,
+  phase: Phase,
+  history: History,
+
+  // An observer of a process that never moves. It concludes that a disturbance is canceling each
+  // command, so it shows the commands with just the lag that the real observer has.
+  echo: Observer,
+}
+  claim 0 <= @earliest_start() <= @sample_count
+  claim every change in @changes { 0 <= change.start <= change.end < @earliest_start() }
+  claim are_apart(@changes)
+
+// No change that's still to be logged can start before this sample.
+pub spec fn LoadWatch.earliest_start(self) -> Int {
+  if @phase is :settling(suspect) { suspect.start } else { @sample_count }
+}
+
+// Whether each change ends before any later one starts.
+pub spec fn are_apart(changes: [LoadChange]) -> Bool {
+  every later in 0..changes.size {
+    every earlier in 0..later { changes[earlier].end < changes[later].start }
+  }
+}
+
+pub fn LoadWatch.new(order: Order, disturbance: F64, threshold: F64) -> LoadWatch {
+  LoadWatch {
+    order,
+    threshold,
+    phase: :starting(2.0 * settling_time(order)),
+    history: History(Level { disturbance, command: -disturbance }),
+    echo: Observer(order, disturbance),
+  }
+}
+
+// What the observer was given in one sample, and what it made of it.
+pub data Observation { pace: F64, command: F64, disturbance: F64, jitter: F64 }
+
+pub fn LoadWatch.watch(edit self, gains: Gains, seen: Observation) {
+  @echo.observe(gains, seen.command, reading: 0.0)
+  level = Level { disturbance: seen.disturbance, command: -@echo.disturbance() }
+  sample = @sample_count
+  @sample_count += 1
+
+  match @phase {
+    :starting(time_left) => {
+      @phase = if time_left > seen.pace { :starting(time_left - seen.pace) } else { :steady }
+      @history = History(level)
+    }
+    :steady => {
+      onset = max(onset_share * @threshold, noise_margin * seen.jitter)
+      if load_shift(@history.recent, level).least >= onset {
+        @phase = :settling(Suspect { start: sample, before: @history.earlier, jitter: seen.jitter })
+      }
+
+      @history.follow(level, seen.pace / F64(@order + 1))
+    }
+    :settling(suspect) => {
+      match suspect.verdict(level, @order, @threshold) {
+        :too_early => {
+          @phase = :settling(suspect.aged(seen))
+          return
+        }
+        :changed => @changes.push(suspect.ended(sample, level))
+        :unchanged => {}
+      }
+
+      @phase = :steady
+      @history = History(level)
+    }
+  }
+}
+
+pub fn LoadWatch.take_changes(edit self) -> List<LoadChange> { replace(edit @changes, []) }
+
+type Verdict = too_early | changed | unchanged
+
+fn Suspect.verdict(self, level: Level, order: Order, threshold: F64) -> Verdict {
+  if @age < settling_time(order) { return :too_early }
+  needed = max(threshold, 2.0 * noise_margin * @jitter)
+  shift = load_shift(@before, level)
+  if shift.least >= needed { return :changed }
+
+  // The doubt shrinks as the command comes to balance the load, so it's worth waiting a while.
+  if shift.most >= needed and @age < patience * settling_time(order) {
+    :too_early
+  } else {
+    :unchanged
+  }
+}
+
+fn Suspect.aged(self, seen: Observation) -> Suspect {
+  Suspect { ..self, jitter: max(@jitter, seen.jitter), age: @age + seen.pace }
+}
+
+fn Suspect.ended(self, end: Int, level: Level) -> LoadChange {
+  LoadChange { start: @start, end, before: @before.disturbance, after: level.disturbance }
+}
+
+// An observer has found 99% of a step in the load after about this many time constants.
+fn settling_time(order: Order) -> F64 { F64(2 * order + 5) }
+
+fn History.new(level: Level) -> History { History { recent: level, earlier: level } }
+
+fn History.follow(edit self, level: Level, share: F64) {
+  @earlier.move_toward(@recent, share)
+  @recent.move_toward(level, share)
+}
+
+fn Level.move_toward(edit self, other: Level, share: F64) {
+  @disturbance += share * (other.disturbance - @disturbance)
+  @command += share * (other.command - @command)
+}
+
+data Shift { least: F64, most: F64 }
+
+// How far the load can have moved between two levels. A wrong strength makes part of every
+// command show up in the disturbance, and that part mustn't be logged. If the input is really r
+// times as strong as was guessed, then disturbance + command = r * (load + command).
+fn load_shift(from: Level, to: Level) -> Shift {
+  command = to.command - from.command
+  net = to.disturbance - from.disturbance + command
+  if_strong = net / strength_error - command
+  if_weak = net * strength_error - command
+  may_be_zero = (if_strong > 0.0) != (if_weak > 0.0)
+  Shift {
+    least: if may_be_zero { 0.0 } else { min(if_strong.abs(), if_weak.abs()) },
+    most: max(if_strong.abs(), if_weak.abs()),
+  }
+}
