@@ -132,6 +132,9 @@ pub fn Controller.take_load_changes(edit self) -> List<LoadChange> {
   @loads.take_changes()
 }
 
+// For proofs: no load change that's still to be logged can start before this sample.
+pub spec fn Controller.earliest_next_change(self) -> Int { @loads.earliest_start() }
+
 fn Controller.accepts(self, input: F64) -> Bool {
   setup.is_in_scale(input / @settings.reading_unit())
 }

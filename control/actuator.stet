@@ -34,6 +34,7 @@ pub fn Actuator.move_toward(edit self, wanted: F64) {
   require not wanted.is_nan()
 
   claim old @command - @max_step <= @command <= old @command + @max_step
+  claim old @command <= @command <= wanted or wanted <= @command <= old @command
   claim identical(self, Actuator { ..old self, command: @command })
 
   // The rate limit also holds for a caller who measures it by subtracting.

@@ -1,0 +1,71 @@
+// The rules have to hold even when the readings make no sense.
+
+import adrc { Controller, LoadChange, Settings }
+import random { Rng }
+import ./rig { usual_settings }
+
+// Makes an update that may be refused, and checks every rule on it.
+fn checked_update(edit controller: Controller, target: F64, reading: F64) {
+  previous = controller.command()
+  command = controller.update(target, reading) catch _ { return }
+  settings = controller.settings
+  expect settings.min_command <= command <= settings.max_command
+  expect (command - previous).abs() <= settings.max_command_rate * settings.sample_period
+  expect settings.min_observer_speed <= controller.observer_speed <= settings.observer_speed
+  expect controller.disturbance().is_finite()
+  expect controller.noise().is_finite() and controller.shaped_target().is_finite()
+}
+
+test "any floats keep the rules" (inputs: List<(F64, F64)>) {
+  rate = each(3.0, F64.infinity())
+  var controller = Controller(Settings { ..usual_settings(each(1, 2, 16)), max_command_rate: rate })
+  for (target, reading) in inputs { checked_update(edit controller, target, reading) }
+}
+
+// A positive number that's up to this many powers of ten from 1.
+fn magnitude(edit rng: Rng, decades: F64) -> F64 { 10.0.pow(decades * (2.0 * rng.float() - 1.0)) }
+
+fn wild_settings(edit rng: Rng, decades: F64) -> Settings {
+  speeds = [magnitude(edit rng, decades / 4.0), magnitude(edit rng, decades / 4.0)]
+  Settings {
+    order: if rng.chance(0.5) { 1 + rng.below(3) } else { 1 + rng.below(16) },
+    input_strength: rng.normal() * magnitude(edit rng, decades),
+    sample_period: magnitude(edit rng, decades / 4.0),
+    response_speed: magnitude(edit rng, decades / 4.0),
+    observer_speed: max(speeds[0], speeds[1]),
+    min_observer_speed: min(speeds[0], speeds[1]),
+    min_command: -magnitude(edit rng, decades),
+    max_command: magnitude(edit rng, decades),
+    max_command_rate: if rng.chance(0.3) { F64.infinity() } else { magnitude(edit rng, decades) },
+    jitter_share: magnitude(edit rng, decades),
+    load_change_share: magnitude(edit rng, decades),
+  }
+}
+
+test "settings and inputs of any scale are refused, or keep the rules" (seed: u32) {
+  decades = each(3.0, 20.0, 110.0)
+  var rng = random.new(seed)
+  var controller = Controller(wild_settings(edit rng, decades)) catch _ { return }
+  var target = 0.0, reading = 0.0
+  for _ in 0..300 {
+    if rng.chance(0.05) { target = rng.normal() * magnitude(edit rng, decades) }
+    if rng.chance(0.05) { reading = rng.normal() * magnitude(edit rng, decades) }
+    checked_update(edit controller, target, reading)
+  }
+}
+
+test "loads that change in quick succession are logged in order, on real samples" (seed: u32) {
+  var rng = random.new(seed), shaken = rig.Rig(usual_settings(each(1, 2)))
+  var last_end = -1
+  for sample in 0..2000 {
+    if rng.chance(0.03) { shaken.process.load = rng.normal() }
+    shaken.step(target: 0.0)
+    if sample % 250 != 249 { continue }
+    for change in shaken.controller.take_load_changes() {
+      expect last_end < change.start < change.end <= sample
+      last_end = change.end
+    }
+  }
+
+  expect last_end > 0
+}
