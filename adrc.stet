@@ -9,7 +9,7 @@ import ./control/load_watch { LoadWatch, Observation, are_apart }
 import ./control/noise { NoiseGauge, jitter_at_speed, speed_for_jitter }
 import ./control/observer { Gains, Observer }
 import ./control/profile { Profile }
-import ./control/settings as setup
+import ./settings as setup
 
 pub type Settings = setup.Settings
 pub type BadSetting = setup.BadSetting

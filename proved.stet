@@ -1,7 +1,6 @@
 // Rules about several calls. This file is only here for its proofs, and users can't import it.
 
 import ./adrc { Controller, LoadChange }
-import ./control/load_watch { are_apart }
 
 pub type Call = update(F64, F64) | take_log
 

@@ -1,6 +1,6 @@
 // The rules have to hold even when the readings make no sense.
 
-import adrc { Controller, LoadChange, Settings }
+import adrc { Controller, Settings }
 import random { Rng }
 import ./rig { usual_settings }
 

@@ -1,6 +1,6 @@
 // What a user says about the process, and the checks on it.
 
-import ./chain { Order, max_order, pace_of }
+import ./control/chain { Order, pace_of }
 
 // Speeds are in radians per second.
 pub data Settings {
@@ -60,7 +60,7 @@ pub BadSetting is Shown {
   fn text(self) -> Text { @message }
 }
 
-pub fn Settings.check(self) fails BadSetting {
+internal fn Settings.check(self) fails BadSetting {
   if Order.of(@order) is none { fail :order }
   if not is_positive(@input_strength.abs()) { fail :input_strength }
   if not is_positive(@sample_period) { fail :sample_period }
@@ -83,17 +83,17 @@ pub fn Settings.check(self) fails BadSetting {
   }
 }
 
-pub fn Settings.command_range(self) -> F64 { @max_command - @min_command }
+internal fn Settings.command_range(self) -> F64 { @max_command - @min_command }
 
-pub fn Settings.max_command_step(self) -> F64 { @max_command_rate * @sample_period }
+internal fn Settings.max_command_step(self) -> F64 { @max_command_rate * @sample_period }
 
-pub fn Settings.pace(self, speed: F64) -> F64 { pace_of(speed * @sample_period) }
+internal fn Settings.pace(self, speed: F64) -> F64 { pace_of(speed * @sample_period) }
 
 // Dividing a reading by this gives it a chain's units.
-pub fn Settings.reading_unit(self) -> F64 { @input_strength * @sample_period.powi(@order) }
+internal fn Settings.reading_unit(self) -> F64 { @input_strength * @sample_period.powi(@order) }
 
 // Whether a number can be amplified by a filter and then squared, without overflowing an F64.
-pub fn is_in_scale(number: F64) -> Bool { number.abs() <= 1e100 }
+internal fn is_in_scale(number: F64) -> Bool { number.abs() <= 1e100 }
 
 fn is_usable_factor(factor: F64) -> Bool { is_in_scale(factor) and is_in_scale(1.0 / factor) }
 
