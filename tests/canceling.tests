@@ -56,3 +56,29 @@ test "taking over a process that's being held still doesn't bump it" {
   rig.process.load = -0.4
   expect rig.run(target: 20.0, samples: 100).all(output => output == 20.0)
 }
+
+test "a heater with a slow, coarse sensor holds its temperature when a door is opened" {
+  var heater = adrc.Controller(Settings {
+    order: 1,
+    input_strength: 0.002,
+    sample_period: 0.1,
+    response_speed: 0.05,
+    observer_speed: 0.3,
+    min_observer_speed: 0.1,
+    min_command: 0.0,
+    max_command: 500.0,
+    max_command_rate: 100.0,
+  })
+
+  var temperature = 20.0, sensed = 20.0
+  for sample in 0..9000 {
+    watts = heater.update(target: 80.0, reading: (sensed * 4.0).round() / 4.0)
+    loss = (temperature - 20.0) * if sample < 5000 { 2.0 } else { 5.0 }
+    temperature += 0.1 * 0.0015 * (watts - loss)
+    sensed += 0.05 * (temperature - sensed)
+    expect temperature < 80.25
+  }
+
+  expect temperature.is_near(80.0, 0.25)
+  expect heater.load_changes().map(change => change.start / 100) == [50]
+}
