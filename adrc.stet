@@ -86,6 +86,9 @@ pub fn Controller.update(edit self, target: F64, reading: F64) -> F64 fails BadI
   claim succeeds == (@accepts(target) and @accepts(reading))
   claim if fails { identical(self, old self) }
 
+  // Nothing that has been logged is lost or altered.
+  claim identical(@load_changes()[..(old self).load_changes().size], (old self).load_changes())
+
   // The observer is told the command after its limits, or what they cut off would look like a load.
   claim before Observer.observe(_, _, held, _) { identical(held, (old self).command()) }
 
@@ -140,6 +143,9 @@ fn Controller.accepts(self, input: F64) -> Bool {
 }
 
 fn Controller.observe(edit self, reading: F64) {
+  // The speed that's reported is the one that the gains are made from.
+  claim every Gains.new(_, used) returned _ { identical(used, @settings.pace(@observer_speed)) }
+
   @gauge.measure(@command(), reading)
   @observer_speed = speed_in_noise(@settings, @gauge.deviation())
   pace = @settings.pace(@observer_speed)
