@@ -2,6 +2,7 @@
 ## Open questions
 - The spec names "two response speeds" and a range for the observer's. They're taken to be the loop's speed and the observer's, which runs at the top of its range until noise slows it.
 - The spec doesn't say how much noise should slow the observer, or how large a load change has to be. Each is a setting with a default.
+- The spec puts no limit on the order. Orders above 16 are refused, since an F64's rounding alone would shake the command. Orders 9 to 16 are accepted, though a heavy load can make them run away. Does anyone need them, or should they be refused too?
 
 ## Rules that must always hold
 1. A command is never outside my size limits, and never moves faster than my rate limit.
@@ -10,3 +11,15 @@
 4. Logged load changes never overlap, and each starts on a sample that really happened.
 5. A steady load that my actuator can hold is canceled, even if my input strength is only rough.
 6. A reading or a target that's refused leaves the controller as it was.
+
+## Other rules that a user would notice
+- The process is assumed to be at rest at the first reading. The first command's rate is measured from `initial_command`, which has to be within the size limits.
+- A refused update gets no sample number, and no time passes for the controller.
+- A target or a reading is too large if it's over 1e100 times `input_strength * sample_period^order`.
+- A long move uses about half of the rate limit, and half of the command that's left once the load is held. At order 1, it may use the whole command.
+- Noise is whatever an observer at 3 times the top speed can't follow, averaged over about `20 / observer_speed` seconds. One wild reading slows the observer for a while.
+- The observer's settling time is about `(2 * order + 5)` divided by its present speed. No load change is logged from the first two settling times.
+- A load change starts at the sample where it was noticed, a little after it happened. It's logged one to four settling times later.
+- Changes within one settling time count as one. So a knock that's over by then isn't logged, and nor is a slow drift.
+- A change isn't logged if an input strength that's wrong by a factor of 2 could explain it, or if it's under 8 times the noise in the estimate. One that's close to the threshold can go either way, and heavy noise or a very coarse sensor can cause a false entry.
+- Friction and springs are part of the hidden push, so a quick change in them is logged like any other.
