@@ -33,7 +33,7 @@ fn main() {
   for change in heater.take_load_changes() { Console.print("load changed at {change.start}") }
 }
 ```
-It prints `80.0 °C, against -300 W` and `load changed at 5019`. demo/main.stet runs a winch: `stet run demo/main.stet`.
+It prints `80.0 °C, against -300 W` and `load changed at 5020`. demo/main.stet runs a winch: `stet run demo/main.stet`.
 
 | Setting | What to give it |
 |-|-|
