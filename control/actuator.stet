@@ -37,6 +37,11 @@ pub fn Actuator.move_toward(edit self, wanted: F64) {
   claim old @command <= @command <= wanted or wanted <= @command <= old @command
   claim identical(self, Actuator { ..old self, command: @command })
 
+  // A command that's inside the limits is passed on as it is.
+  claim if @low <= wanted <= @high and (wanted - old @command).abs() <= @max_step {
+    if old @command - @max_step <= wanted <= old @command + @max_step { @command == wanted }
+  }
+
   // The rate limit also holds for a caller who measures it by subtracting.
   tested claim (@command - old @command).abs() <= @max_step
 
