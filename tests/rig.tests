@@ -37,6 +37,14 @@ pub fn Rig.new(settings: Settings, strength_ratio: F64 = 1.0) -> Rig {
   }
 }
 
+// The process starts at this position, under the load that the initial command balances.
+pub fn Rig.held_at(settings: Settings, position: F64) -> Rig {
+  var rig = Rig(settings)
+  rig.process.state[0] = position
+  rig.process.load = -settings.initial_command
+  rig
+}
+
 // Returns the process's output after the sample.
 pub fn Rig.step(edit self, target: F64) -> ignorable F64 {
   reading = @process.output() + @noise * @rng.normal()

@@ -1,0 +1,100 @@
+// A controller can be switched on at any reading, since the sensor's zero could be anywhere.
+
+import adrc { Settings }
+import ./rig { Rig }
+
+const winch = Settings {
+  order: 2,
+  input_strength: 0.04,
+  sample_period: 0.002,
+  response_speed: 4.0,
+  observer_speed: 40.0,
+  min_observer_speed: 10.0,
+  min_command: 0.0,
+  max_command: 600.0,
+  max_command_rate: 2000.0,
+  initial_command: 196.2,
+}
+
+const heater = Settings {
+  order: 1,
+  input_strength: 0.002,
+  sample_period: 0.1,
+  response_speed: 0.05,
+  observer_speed: 0.4,
+  min_observer_speed: 0.1,
+  min_command: 0.0,
+  max_command: 500.0,
+  max_command_rate: 100.0,
+  initial_command: 120.0,
+}
+
+const gimbal = Settings {
+  order: 2,
+  input_strength: 200.0,
+  sample_period: 0.001,
+  response_speed: 20.0,
+  observer_speed: 160.0,
+  min_observer_speed: 40.0,
+  min_command: -0.5,
+  max_command: 0.5,
+  max_command_rate: 50.0,
+}
+
+// Runs with a steady target, and returns the farthest that the process got from it.
+fn farthest_from(edit rig: Rig, target: F64, samples: Size) -> F64 {
+  var farthest = 0.0
+  for output in rig.run(target, samples) { farthest = max(farthest, (output - target).abs()) }
+  farthest
+}
+
+fn logged_spans(rig: Rig) -> List<(Int, Int)> {
+  rig.controller.load_changes().map(change => (change.start, change.end))
+}
+
+test "a winch that's held above its zero has no noise" {
+  height = each(2.0, 30.0)
+  var rig = Rig.held_at(winch, height)
+  for _ in 0..9000 {
+    rig.step(target: height)
+    expect rig.controller.noise() < 1e-9
+    expect rig.controller.observer_speed == 40.0
+  }
+
+  expect logged_spans(rig) == []
+}
+
+test "a crate that lands a second after switch-on is caught and logged" {
+  var rig = Rig.held_at(winch, 2.0)
+  rig.run(target: 2.0, samples: 500)
+  rig.process.load = -343.35
+  expect farthest_from(edit rig, target: 2.0, samples: 8500).to_fixed(3) == "0.050"
+  expect logged_spans(rig) == [(520, 639)]
+}
+
+test "a heater that's taken over hot logs its door" {
+  var rig = Rig.held_at(heater, 180.0)
+  rig.run(target: 180.0, samples: 1000)
+  rig.process.load = -300.0
+  expect farthest_from(edit rig, target: 180.0, samples: 8000).to_fixed(2) == "1.33"
+  expect logged_spans(rig) == [(1017, 1197)]
+}
+
+test "a gimbal that starts below its zero logs a new load" {
+  var rig = Rig.held_at(gimbal, -1.5)
+  rig.run(target: -1.5, samples: 300)
+  rig.process.load = 0.2
+  expect farthest_from(edit rig, target: -1.5, samples: 4700).to_fixed(3) == "0.017"
+  expect logged_spans(rig) == [(311, 373)]
+}
+
+test "noise that's there from the start slows the observer, as much at any height" {
+  var high = Rig { ..Rig.held_at(winch, 30.0), noise: 0.005 }
+  var low = Rig { ..Rig.held_at(winch, 0.0), noise: 0.005 }
+  for sample in 0..9000 {
+    high.step(target: 30.0)
+    low.step(target: 0.0)
+    expect high.controller.observer_speed.is_near(low.controller.observer_speed, 0.001)
+    if sample == 2000 { expect 20.0 < high.controller.observer_speed < 26.0 }
+  }
+}
