@@ -97,6 +97,7 @@ pub fn Controller.update(edit self, target: F64, reading: F64) -> F64 fails BadI
 
   unit = @settings.reading_unit()
   if @sample_count == 0 {
+    @gauge.start_at(reading / unit)
     @observer.start_at(reading / unit)
     @profile.start_at(reading / unit)
   }
