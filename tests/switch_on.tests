@@ -157,3 +157,12 @@ test "moving the sensor's zero changes nothing but the shaped target" (seed: u32
     }
   }
 }
+
+test "the controller's own rounding isn't noise" {
+  // In a chain's units this reading is 0.1, and in floats 0.1 - 120 + 120 is another number.
+  var controller = Controller(Settings { ..heater, jitter_share: 1e-20 })
+  for _ in 0..100 {
+    _ = controller.update(target: 2e-5, reading: 2e-5)
+    expect controller.observer_speed == 0.4
+  }
+}
