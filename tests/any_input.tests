@@ -54,6 +54,21 @@ test "settings and inputs of any scale are refused, or keep the rules" (seed: u3
   }
 }
 
+test "a process that's held still has no noise at all, at any scale" (seed: u32) {
+  decades = each(3.0, 20.0, 110.0)
+  var rng = random.new(seed), settings = wild_settings(edit rng, decades)
+  settings.initial_command = rng.float()
+    * if rng.chance(0.5) { settings.min_command } else { settings.max_command }
+  var controller = Controller(settings) catch _ { return }
+  position = rng.normal() * magnitude(edit rng, decades)
+  for _ in 0..100 {
+    command = controller.update(target: position, reading: position) catch _ { return }
+    expect controller.observer_speed == settings.observer_speed
+    expect controller.noise() == 0.0
+    expect command == settings.initial_command
+  }
+}
+
 test "loads that change in quick succession are logged in order, on real samples" (seed: u32) {
   var rng = random.new(seed), shaken = rig.Rig(usual_settings(each(1, 2)))
   var last_end = -1
