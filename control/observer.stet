@@ -3,7 +3,12 @@
 
 import ./chain { Chain, Order, Terms, choose, max_order, reading_weights }
 
-pub type Observer { pub readonly estimate: Chain }
+pub type Observer {
+  pub readonly estimate: Chain,
+
+  // Whether every command so far has balanced the push, and every reading has been the first.
+  is_still: Bool = true,
+}
 
 // Starts with a process that's at rest at 0.
 pub fn Observer.new(order: Order, disturbance: F64) -> Observer {
@@ -18,7 +23,10 @@ pub fn Observer.disturbance(self) -> F64 { @estimate.push() }
 // Takes the command that was held during the last sample, and the reading that it led to. Returns
 // the surprise, which is how far the reading was from the prediction.
 pub fn Observer.observe(edit self, gains: Gains, command: F64, reading: F64) -> ignorable F64 {
-  @estimate.advance(command)
+  @is_still = @is_still and command == -@disturbance() and reading == @estimate.reading()
+
+  // Adding a push and its opposite to a still position can round it, which would look like noise.
+  if not @is_still { @estimate.advance(command) }
   surprise = reading - @estimate.reading()
   for k in 0..=@estimate.order { @estimate.terms[k] += gains.shares[k] * surprise }
   surprise
