@@ -24,6 +24,13 @@ test "every order cancels a light load, given the exact strength" {
   expect rig.controller.disturbance().is_near(1e-6, 1e-12)
 }
 
+test "the highest order cancels a load that takes most of its command" {
+  var rig = Rig(usual_settings(6))
+  rig.process.load = 0.9
+  rig.run(target: 0.0, samples: 20_000)
+  expect rig.process.output().is_near(0.0, 1e-6)
+}
+
 test "an input that works backward is controlled" {
   var rig = Rig(Settings { ..usual_settings(2), input_strength: -4.0 })
   rig.process.load = 0.4

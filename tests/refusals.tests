@@ -22,6 +22,10 @@ test "a bad order is refused" {
   expect Controller(Settings { ..good, order: each(-1, 0, 17, Int.max_value()) }) fails :order
 }
 
+test "an order that's too high to hold a heavy load is refused" {
+  expect Controller(usual_settings(each(7..=17))) fails :order
+}
+
 test "a bad strength is refused" {
   bad = each(0.0, F64.nan(), -F64.infinity())
   expect Controller(Settings { ..good, input_strength: bad }) fails :input_strength
@@ -59,6 +63,6 @@ test "a refused update changes nothing" {
 }
 
 test "a refusal says what's wrong" {
-  expect "{adrc.BadSetting.order}" == "order must be from 1 to 16"
+  expect "{adrc.BadSetting.order}" == "order must be from 1 to 6"
   expect "{adrc.BadInput.reading}" == "the reading is NaN, infinite or too large to compute with"
 }
