@@ -1,4 +1,5 @@
 import adrc { Settings }
+import random
 import ./rig { Rig, usual_settings }
 
 test "a steady load is found and canceled, with the strength wrong by a factor of two" {
@@ -29,6 +30,31 @@ test "the highest order cancels a load that takes most of its command" {
   rig.process.load = 0.9
   rig.run(target: 0.0, samples: 20_000)
   expect rig.process.output().is_near(0.0, 1e-6)
+}
+
+test "any order that's accepted cancels a load that its actuator can hold" (seed: u32) {
+  var rng = random.new(seed)
+
+  // Tighter rate limits and heavier loads are an open question in NOTES.md.
+  rate = if rng.chance(0.3) { F64.infinity() } else { 10.0.pow(rng.float()) }
+  load = 0.9 * (2.0 * rng.float() - 1.0)
+  for order in 1..=20 {
+    var rig = Rig(Settings { ..usual_settings(order), max_command_rate: rate }) catch :order {
+      continue
+    }
+
+    rig.process.load = load
+    expect settles_at_zero(edit rig, seconds: 400)
+  }
+}
+
+// Whether the process comes to stay at a target of 0, for ten seconds, within this long.
+fn settles_at_zero(edit rig: Rig, seconds: Int) -> Bool {
+  for _ in 0..seconds by 10 {
+    if rig.run(target: 0.0, samples: 1000).all(output => output.is_near(0.0, 1e-6)) { return true }
+  }
+
+  false
 }
 
 test "an input that works backward is controlled" {
