@@ -37,8 +37,8 @@ It prints `80.0 °C, against -300 W` and `load changed at 5020`. demo/main.stet 
 
 | Setting | What to give it |
 |-|-|
-| `order` | The integrations between command and reading: 1 for power to temperature, 2 for torque to angle. |
-| `input_strength` | What a command of 1 adds to the reading's rate (order 1), acceleration (order 2) and so on. The sign has to be right. Get within a factor of 2 at orders 1 and 2, and within 25% at 3 and 4. Orders 5 to 16 need it almost exactly, and almost no noise. |
+| `order` | The integrations between command and reading: 1 for power to temperature, 2 for torque to angle. It has to be from 1 to 6. |
+| `input_strength` | What a command of 1 adds to the reading's rate (order 1), acceleration (order 2) and so on. The sign has to be right. Get within a factor of 2 at orders 1 and 2, and within 25% at 3 and 4. Orders 5 and 6 need it almost exactly, and almost no noise. |
 | `sample_period` | Seconds between updates. |
 | `response_speed` | Radians per second. A small move takes about `(2 * order + 5) / response_speed` seconds, and a large one is slowed to fit the limits. |
 | `observer_speed`, `min_observer_speed` | The top and bottom of the observer's range. Try 8 and 2 times `response_speed`. If a lag in the sensor or actuator makes the loop ring, lower all three. |
@@ -69,6 +69,6 @@ For any settings, targets and readings, in real floating-point arithmetic:
 
 ## What's only tested or checked
 - Tested on simulated processes: that hitting a limit doesn't move the estimate or get logged, that loads are canceled, that paths are smooth, that noise slows the observer, and which changes get logged. With a wrong `input_strength`, the estimate includes that error's share of the command, and the log allows for it.
-- Stability isn't proved. Recovery from a heavy load under limits is tested up to order 8. Above that, it's only tested with a light load, and a heavy one can make the process run away.
+- Stability isn't proved. Recovery is tested at every order, from loads of up to 90% of the size limit, with rate limits that let the command get there in a second. Tighter rate limits are only tested with a few loads, and under one an order 3 process can swing without end. At order 6, a far tighter one or a heavier load can make the process run away. NOTES.md has the cases.
 - It's tested that the rate limit also holds to the last bit when you measure it by subtracting two commands.
 - Every update checks that its command isn't NaN, and would panic before it returned one.

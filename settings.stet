@@ -5,7 +5,7 @@ import ./control/chain { Order, pace_of }
 // Speeds are in radians per second.
 pub data Settings {
   // How many integrations lie between command and reading. It's 1 from a heater's power to its
-  // temperature, and 2 from a motor's torque to its angle.
+  // temperature, and 2 from a motor's torque to its angle. It can be from 1 to 6.
   order: Int,
 
   // Roughly how much a command of 1 adds to the reading's rate of change (at order 1), to its
@@ -42,7 +42,7 @@ pub data Settings {
 }
 
 pub table BadSetting | message: Str {
-  order              | "order must be from 1 to 16"
+  order              | "order must be from 1 to 6"
   input_strength     | "input_strength must be finite, and not 0"
   sample_period      | "sample_period must be finite and above 0"
   response_speed     | "response_speed must be finite and above 0"

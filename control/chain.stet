@@ -4,9 +4,8 @@
 // to the first integrator in each sample. So neither the sample period nor the input's strength
 // appears, and a disturbance has the same units as a command.
 
-// Each order multiplies the rounding errors that reach the command by about ten, so an F64's 16
-// digits are used up by here.
-pub const max_order = 16
+// At higher orders, a load that the actuator could hold can easily make the process run away.
+pub const max_order = 6
 
 pub type Order = Int where 1 <= it <= max_order
 pub type Terms = [F64; max_order + 1]

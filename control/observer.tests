@@ -14,7 +14,7 @@ test "commands alone never look like a disturbance" (seed: u32) {
 }
 
 test "at full pace, a load is found exactly in one sample for each unknown" {
-  order = each(1..=8)
+  order = each(1..=6)
   var process = Process { gain: 1.0, period: 1.0, state: List.filled(order, 3.0), load: 0.7 }
   var observer = Observer(order, disturbance: 0.0)
   for _ in 0..=order {

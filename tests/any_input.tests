@@ -18,7 +18,7 @@ fn checked_update(edit controller: Controller, target: F64, reading: F64) {
 
 test "any floats keep the rules" (inputs: List<(F64, F64)>) {
   rate = each(3.0, F64.infinity())
-  var controller = Controller(Settings { ..usual_settings(each(1, 2, 16)), max_command_rate: rate })
+  var controller = Controller(Settings { ..usual_settings(each(1, 2, 6)), max_command_rate: rate })
   for (target, reading) in inputs { checked_update(edit controller, target, reading) }
 }
 
@@ -28,7 +28,7 @@ fn magnitude(edit rng: Rng, decades: F64) -> F64 { 10.0.pow(decades * (2.0 * rng
 fn wild_settings(edit rng: Rng, decades: F64) -> Settings {
   speeds = [magnitude(edit rng, decades / 4.0), magnitude(edit rng, decades / 4.0)]
   Settings {
-    order: if rng.chance(0.5) { 1 + rng.below(3) } else { 1 + rng.below(16) },
+    order: if rng.chance(0.5) { 1 + rng.below(3) } else { 1 + rng.below(6) },
     input_strength: rng.normal() * magnitude(edit rng, decades),
     sample_period: magnitude(edit rng, decades / 4.0),
     response_speed: magnitude(edit rng, decades / 4.0),
