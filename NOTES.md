@@ -1,8 +1,8 @@
 # Notes
 ## Open questions
 - **Rule 5 doesn't hold at order 3 under a tight rate limit.** Take the tests' usual chain: a strength of 2^order, a period of 0.01, a response speed of 2, an observer of 4 to 15, and commands from -1 to 1. With a rate limit of 0.2 and a load of 0.3, it swings by about 100 without end. Rate limits of 0.7 and under do that for some loads, and those of 1 and over haven't. Giving `feedback.correction` half of the rate limit cured each case that was tried, but it changes the answers of rate-limited runs that work today. May they change?
-- **Rule 5 doesn't hold at order 6 if a load first carries the process extremely far.** That chain runs away with a rate limit of 1 and a load of 0.99, or with 0.01 and 0.3. Should the top order be lower, or the rule promise less?
-- Rule 8's "held still" is taken to mean that `initial_command` balances the load, and the target is where the process is. One that's clamped while the command moves looks like a changing load, and can slow an observer whose `observer_speed * sample_period` is about 0.5 or more. Should the rule cover that too?
+- **Rule 5 doesn't hold at order 6 if a load first carries the process extremely far.** That chain is 1e22 from its target after 10,000 s with a rate limit of 1 and a load of 0.99, or with 0.01 and 0.3. Should the top order be lower, or the rule promise less?
+- Rule 8's "held still" is taken to mean that `initial_command` balances the load, and the target is where the process is. One that's clamped while the command moves looks like a changing load, and a jump in the command can then slow a fast observer. Should the rule cover that too?
 
 ## Rules that must always hold
 1. A command is never outside my size limits, and never moves faster than my rate limit.
