@@ -1,6 +1,5 @@
 # Notes
 ## Open questions
-- **Rule 5 doesn't hold at order 3 under a tight rate limit.** Take the tests' usual chain: a strength of 2^order, a period of 0.01, a response speed of 2, an observer of 4 to 15, and commands from -1 to 1. With a rate limit of 0.2 and a load of 0.3, it swings by about 100 without end. Rate limits of 0.7 and under do that for some loads, and those of 1 and over haven't. Giving `feedback.correction` half of the rate limit cured each case that was tried, but it changes the answers of rate-limited runs that work today. May they change?
 - **Rule 5 doesn't hold at order 6 if a load first carries the process extremely far.** That chain is 1e22 from its target after 10,000 s with a rate limit of 1 and a load of 0.99, or with 0.01 and 0.3. Should the top order be lower, or the rule promise less?
 - Rule 8's "held still" is taken to mean that `initial_command` balances the load, and the target is where the process is. One that's clamped while the command moves looks like a changing load, and a jump in the command can then slow a fast observer. Should the rule cover that too?
 
@@ -19,6 +18,7 @@
 - A refused update gets no sample number, and no time passes for the controller.
 - A target or a reading is too large if it's over 1e100 times `input_strength * sample_period^order`.
 - A long move uses about half of the rate limit, and half of the command that's left once the load is held. At order 1, it may use the whole command.
+- Above order 1, a tight rate limit also slows the recovery from a load, so that the command can keep up.
 - Noise is whatever an observer at 3 times the top speed can't follow, averaged over about `20 / observer_speed` seconds. One wild reading slows the observer for a while.
 - The observer's settling time is about `(2 * order + 5)` divided by its present speed. No load change is logged from the first two settling times.
 - A load change starts at the sample where it was noticed, a little after it happened. It's logged one to four settling times later.

@@ -70,6 +70,6 @@ For any settings, targets and readings, in real floating-point arithmetic:
 ## What's only tested or checked
 - Tested on simulated processes: that hitting a limit doesn't move the estimate or get logged, that loads are canceled, that paths are smooth, that noise slows the observer, and which changes get logged. With a wrong `input_strength`, the estimate includes that error's share of the command, and the log allows for it.
 - Tested at every order: that moving the sensor's zero changes nothing but the shaped target, apart from rounding, and that a perfect sensor shows no noise while `initial_command` holds the process still at its target.
-- Stability isn't proved. Recovery is tested at every order, from loads of up to 90% of the size limit, with rate limits that let the command get there in a second. Tighter rate limits are only tested with a few loads, and under one an order 3 process can swing without end. At order 6, a far tighter one or a heavier load can make the process run away. NOTES.md has the cases.
+- Stability isn't proved. Recovery is tested at every order, from loads of up to 90% of the size limit, with rate limits that let the command get there in a second. Tighter rate limits are only tested with a few loads. At order 6, a far tighter one or a heavier load can make the process run away. NOTES.md has the cases.
 - It's tested that the rate limit also holds to the last bit when you measure it by subtracting two commands.
 - Every update checks that its command isn't NaN, and would panic before it returned one.

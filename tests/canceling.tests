@@ -1,5 +1,6 @@
 import adrc { Settings }
 import random
+import ./machines { gimbal, winch }
 import ./rig { Rig, usual_settings }
 
 test "a steady load is found and canceled, with the strength wrong by a factor of two" {
@@ -55,6 +56,35 @@ fn settles_at_zero(edit rig: Rig, seconds: Int) -> Bool {
   }
 
   false
+}
+
+test "a winch that's half as strong as it's told stops swinging under a tight rate limit" {
+  var rig = Rig(Settings { ..winch, max_command_rate: 100.0 }, strength_ratio: 0.5)
+  rig.process.load = -343.35
+  rig.run(target: 0.0, samples: 15_000)
+  expect rig.run(target: 0.0, samples: 5000).all(height => height.is_near(0.0, 1e-6))
+}
+
+test "so does a gimbal" {
+  var rig = Rig(Settings { ..gimbal, max_command_rate: 1.0 }, strength_ratio: 0.5)
+  rig.process.load = 0.2
+  rig.run(target: 0.0, samples: 10_000)
+  expect rig.run(target: 0.0, samples: 5000).all(angle => angle.is_near(0.0, 1e-6))
+}
+
+test "a third-order process stops swinging under a tight rate limit" {
+  var rig = Rig(Settings { ..usual_settings(3), max_command_rate: 0.2 })
+  rig.process.load = 0.3
+  expect settles_at_zero(edit rig, seconds: 100)
+}
+
+// This one swings without end if a correction's terms may each use a third of the rate limit.
+test "so does a process that's twice as strong as it's told, with a slow observer" {
+  slow = Settings { ..usual_settings(2), sample_period: 0.035, observer_speed: 4.0 }
+  var rig = Rig(Settings { ..slow, max_command_rate: 0.5 }, strength_ratio: 2.0)
+  rig.process.load = each(0.23, 0.27)
+  rig.run(target: 0.0, samples: 5000)
+  expect rig.run(target: 0.0, samples: 1000).all(output => output.is_near(0.0, 1e-6))
 }
 
 test "an input that works backward is controlled" {

@@ -42,6 +42,21 @@ test "nor does it at higher orders, given the exact strength" {
   expect rig.process.output().is_near(0.0, 1e-6)
 }
 
+test "a command that's catching a load under a tight rate limit doesn't chatter" {
+  var rig = Rig(Settings { ..usual_settings(each(1..=4)), max_command_rate: each(0.2, 1.0) })
+  rig.process.load = each(0.1, 0.3, 0.6)
+  var last_step = 0.0, reversals = 0
+  for _ in 0..3000 {
+    previous = rig.controller.command()
+    rig.step(target: 0.0)
+    step = (rig.controller.command() - previous) / (rig.controller.settings.max_command_rate * 0.01)
+    if step * last_step < -0.01 { reversals += 1 }
+    last_step = step
+  }
+
+  expect reversals <= rig.controller.settings.order
+}
+
 test "after an overload, the process comes back without overshooting" {
   settings = Settings { ..usual_settings(each(1, 2)), max_command_rate: each(1.0, F64.infinity()) }
   var rig = Rig(settings, strength_ratio: each(0.5, 1.0, 2.0))

@@ -2,45 +2,8 @@
 
 import adrc { Controller, Settings }
 import random
+import ./machines { gimbal, heater, winch }
 import ./rig { Rig, usual_settings }
-
-const winch = Settings {
-  order: 2,
-  input_strength: 0.04,
-  sample_period: 0.002,
-  response_speed: 4.0,
-  observer_speed: 40.0,
-  min_observer_speed: 10.0,
-  min_command: 0.0,
-  max_command: 600.0,
-  max_command_rate: 2000.0,
-  initial_command: 196.2,
-}
-
-const heater = Settings {
-  order: 1,
-  input_strength: 0.002,
-  sample_period: 0.1,
-  response_speed: 0.05,
-  observer_speed: 0.4,
-  min_observer_speed: 0.1,
-  min_command: 0.0,
-  max_command: 500.0,
-  max_command_rate: 100.0,
-  initial_command: 120.0,
-}
-
-const gimbal = Settings {
-  order: 2,
-  input_strength: 200.0,
-  sample_period: 0.001,
-  response_speed: 20.0,
-  observer_speed: 160.0,
-  min_observer_speed: 40.0,
-  min_command: -0.5,
-  max_command: 0.5,
-  max_command_rate: 50.0,
-}
 
 fn largest_size(numbers: [F64]) -> F64 {
   var largest = 0.0
