@@ -1,6 +1,6 @@
 import adrc { Settings }
 import random
-import ./machines { gimbal, winch }
+import ./machines { drawn_machine, drawn_strength_ratio, gimbal, spread, winch }
 import ./rig { Rig, usual_settings }
 
 test "a steady load is found and canceled, with the strength wrong by a factor of two" {
@@ -36,7 +36,6 @@ test "the highest order cancels a load that takes most of its command" {
 test "any order that's accepted cancels a load that its actuator can hold" (seed: u32) {
   var rng = random.new(seed)
 
-  // Tighter rate limits and heavier loads are an open question in NOTES.md.
   rate = if rng.chance(0.3) { F64.infinity() } else { 10.0.pow(rng.float()) }
   load = 0.9 * (2.0 * rng.float() - 1.0)
   for order in 1..=20 {
@@ -56,6 +55,36 @@ fn settles_at_zero(edit rig: Rig, seconds: Int) -> Bool {
   }
 
   false
+}
+
+test "any machine cancels a load, with a rough strength and a tight rate limit" (seed: u32) {
+  set_time_limit(120s)
+  order = each(1..=6)
+  var rng = random.new(seed), settings = drawn_machine(edit rng, order)
+
+  // It takes this many of the response's time constants for the command to get to a size limit.
+  ramp = spread(edit rng, 0.1, 30.0)
+  reach = machines.range_of(settings) / 2.0
+  settings.max_command_rate = reach * settings.response_speed / ramp
+
+  // Above order 4, a heavier load can be too much for an F64. See NOTES.md.
+  weight = rng.float() * if order <= 4 { 0.95 } else { 0.8 }
+  var rig = Rig(settings, drawn_strength_ratio(edit rng, order))
+  rig.process.load = weight * reach * rng.normal().sign() - settings.initial_command
+  move = machines.usual_move(settings)
+  target = if rng.chance(0.5) { 0.0 } else { move * rng.normal() }
+
+  // The time that's allowed is about twice the longest that has been seen.
+  patience = 6.0 * F64(order) * (ramp + 6.0) / (1.0 - weight)
+  stay = machines.samples_in(settings, 20.0, settings.response_speed)
+  var calm = 0
+  for _ in 0..machines.samples_in(settings, patience, settings.response_speed) + stay {
+    calm = if rig.step(target).is_near(target, 1e-6 * move) { calm + 1 } else { 0 }
+    if calm == stay { break }
+  }
+
+  expect calm == stay
+  expect rig.controller.disturbance().is_near(rig.process.load, 1e-3 * reach)
 }
 
 test "a winch that's half as strong as it's told stops swinging under a tight rate limit" {
