@@ -4,6 +4,7 @@
 pub module
 
 import ./control/actuator { Actuator }
+import ./control/chain { Order }
 import ./control/feedback
 import ./control/load_watch { LoadWatch, Observation, are_apart }
 import ./control/noise { NoiseGauge, jitter_at_speed, speed_for_jitter }
@@ -30,12 +31,14 @@ pub type Controller {
 
   // How fast the observer is running now, in radians per second.
   pub readonly observer_speed: F64,
+  order: Order,
   actuator: Actuator,
   gauge: NoiseGauge,
   observer: Observer,
   profile: Profile,
   loads: LoadWatch,
 }
+  claim @order == @settings.order
   claim @actuator.low == @settings.min_command and @actuator.high == @settings.max_command
   claim @actuator.max_step == @settings.max_command_rate * @settings.sample_period
   claim @settings.min_observer_speed <= @observer_speed <= @settings.observer_speed
@@ -49,22 +52,24 @@ pub fn Controller.new(settings: Settings) -> Controller fails BadSetting {
   claim if succeeds { result.command() == settings.initial_command }
 
   settings.check()
+  order = Order(settings.order)
   disturbance = -settings.initial_command
   top_speed = settings.observer_speed * settings.sample_period
   threshold = settings.load_change_share * settings.command_range()
   Controller {
     settings,
     observer_speed: settings.observer_speed,
+    order,
     actuator: Actuator(
       low: settings.min_command,
       high: settings.max_command,
       max_step: settings.max_command_step(),
       command: settings.initial_command,
     ),
-    gauge: NoiseGauge(settings.order, disturbance, top_speed),
-    observer: Observer(settings.order, disturbance),
-    profile: Profile(settings.order),
-    loads: LoadWatch(settings.order, disturbance, threshold),
+    gauge: NoiseGauge(order, disturbance, top_speed),
+    observer: Observer(order, disturbance),
+    profile: Profile(order),
+    loads: LoadWatch(order, disturbance, threshold),
   }
 }
 
@@ -148,23 +153,23 @@ fn Controller.observe(edit self, reading: F64) {
   claim every Gains.new(_, used) returned _ { identical(used, @settings.pace(@observer_speed)) }
 
   @gauge.measure(@command(), reading)
-  @observer_speed = speed_in_noise(@settings, @gauge.deviation())
+  @observer_speed = @speed_in_noise()
   pace = @settings.pace(@observer_speed)
-  gains = Gains(@settings.order, pace)
+  gains = Gains(@order, pace)
   @observer.observe(gains, @command(), reading)
 
   speed = @observer_speed * @settings.sample_period
-  jitter = jitter_at_speed(@settings.order, @gauge.deviation(), speed)
+  jitter = jitter_at_speed(@order, @gauge.deviation(), speed)
   seen = Observation { pace, command: @command(), disturbance: @disturbance(), jitter }
   @loads.watch(gains, seen)
   @sample_count += 1
 }
 
 // The fastest observer speed in the user's range that keeps the jitter within its share.
-fn speed_in_noise(settings: Settings, deviation: F64) -> F64 {
-  jitter = settings.jitter_share * settings.command_range()
-  speed = speed_for_jitter(settings.order, deviation, jitter) / settings.sample_period
-  speed.max_ignoring_nan(settings.min_observer_speed).min_ignoring_nan(settings.observer_speed)
+fn Controller.speed_in_noise(self) -> F64 {
+  jitter = @settings.jitter_share * @settings.command_range()
+  speed = speed_for_jitter(@order, @gauge.deviation(), jitter) / @settings.sample_period
+  speed.max_ignoring_nan(@settings.min_observer_speed).min_ignoring_nan(@settings.observer_speed)
 }
 
 fn Controller.steer(edit self, target: F64) {

@@ -1,6 +1,6 @@
 // What a user says about the process, and the checks on it.
 
-import ./control/chain { Order, pace_of }
+import ./control/chain { Order, max_order, pace_of }
 
 // Speeds are in radians per second.
 pub data Settings {
@@ -61,6 +61,9 @@ pub BadSetting is Shown {
 }
 
 internal fn Settings.check(self) fails BadSetting {
+  claim if succeeds { 1 <= @order <= max_order }
+  claim if succeeds { @min_command.is_finite() and @max_command.is_finite() }
+
   if Order.of(@order) is none { fail :order }
   if not is_positive(@input_strength.abs()) { fail :input_strength }
   if not is_positive(@sample_period) { fail :sample_period }

@@ -1,6 +1,6 @@
 // The rule that brings a chain's error to zero.
 
-import ./chain { Chain, choose }
+import ./chain { Chain, choose, max_order }
 
 // What a motion may ask of the actuator: a push, and a change to that push in each sample.
 pub data Budget { push: F64, step: F64 }
@@ -44,6 +44,8 @@ fn slowed_to_fit(pace: F64, size: F64, power: Int, limit: F64) -> F64 {
 
 // Returns the change to the last of these terms that puts all their poles at 1 - pace.
 pub fn critically_damped(terms: [F64], pace: F64) -> F64 {
+  require terms.size <= max_order + 1
+
   var change = 0.0
   for k, term in terms { change = (change - choose[terms.size][k] * term) * pace }
   change
