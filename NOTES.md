@@ -12,6 +12,7 @@
 6. A reading or a target that's refused leaves the controller as it was.
 7. Moving my sensor's zero changes nothing but the shaped target, apart from rounding.
 8. A process that's held still, with a perfect sensor, never slows the observer.
+9. An update never stops my program, and its command is never NaN.
 
 ## Other rules that a user would notice
 - The process is assumed to be at rest at the first reading. The first command's rate is measured from `initial_command`, which has to be within the size limits.

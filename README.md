@@ -58,10 +58,12 @@ It prints `80.0 °C, against -300 W` and `load changed at 5020`. demo/main.stet 
 | `noise()`, `observer_speed` | The readings' measured noise, and the speed that it allows. |
 | `load_changes()`, `take_load_changes()` | The log. Each entry has `start` and `end` samples, and the push `before` and `after`. It grows until you take it. |
 | `sample_count` | How many updates were accepted. They're numbered from 0. |
+| `has_started_over` | Whether an estimate has ever overflowed. That update holds its command, and the controller starts afresh from it, keeping its log. No input is known to do this. |
 
 ## What's proved
 For any settings, targets and readings, in real floating-point arithmetic:
-- Each command is within the size limits, and between the previous command minus and plus `max_command_rate * sample_period`.
+- An update always ends, and never panics, short of running out of memory or counting 2^63 samples.
+- Each command is a finite number within the size limits, and between the previous command minus and plus `max_command_rate * sample_period`.
 - The observer is only ever told the command that was really returned, never the one that was wanted before the limits.
 - The observer's speed stays inside your range.
 - Logged load changes never overlap, even with ones that you've already taken. Each starts and ends on a sample that has happened, and no update loses or alters one.
@@ -72,4 +74,4 @@ For any settings, targets and readings, in real floating-point arithmetic:
 - Tested at every order: that moving the sensor's zero changes nothing but the shaped target, apart from rounding, and that a perfect sensor shows no noise while `initial_command` holds the process still at its target.
 - Stability isn't proved. Recovery is tested at every order, from loads of up to 90% of the size limit, with rate limits that let the command get there in a second. Tighter rate limits are only tested with a few loads. At order 6, a far tighter one or a heavier load can make the process run away. NOTES.md has the cases.
 - It's tested that the rate limit also holds to the last bit when you measure it by subtracting two commands.
-- Every update checks that its command isn't NaN, and would panic before it returned one.
+- Every update checks that its estimates are finite, and starts them over if they aren't. It's tested that it then recovers, and that inputs at the edges of what's accepted don't cause it.

@@ -3,8 +3,11 @@
 
 pub module
 
+// A machine's controller mustn't stop, so every index, conversion and `require` has to be proved.
+must only panic explicitly
+
 import ./control/actuator { Actuator }
-import ./control/chain { Order }
+import ./control/chain { Order, next_sample }
 import ./control/feedback
 import ./control/load_watch { LoadWatch, Observation, are_apart }
 import ./control/noise { NoiseGauge, jitter_at_speed, speed_for_jitter }
@@ -31,6 +34,9 @@ pub type Controller {
 
   // How fast the observer is running now, in radians per second.
   pub readonly observer_speed: F64,
+
+  // Whether an estimate has ever overflowed, so that all of them had to be made afresh.
+  pub readonly has_started_over: Bool = false,
   order: Order,
   actuator: Actuator,
   gauge: NoiseGauge,
@@ -78,6 +84,10 @@ pub fn Controller.new(settings: Settings) -> Controller fails BadSetting {
 pub fn Controller.update(edit self, target: F64, reading: F64) -> F64 fails BadInput {
   spec max_step = old @settings.max_command_rate * old @settings.sample_period
 
+  claim never panics except [next_sample]
+  claim terminates
+
+  claim if succeeds { result.is_finite() and @disturbance().is_finite() }
   claim if succeeds { @settings.min_command <= result <= @settings.max_command }
   claim if succeeds {
     (old self).command() - max_step <= result <= (old self).command() + max_step
@@ -101,14 +111,17 @@ pub fn Controller.update(edit self, target: F64, reading: F64) -> F64 fails BadI
   if not @accepts(reading) { fail :reading }
 
   unit = @settings.reading_unit()
-  if @sample_count == 0 {
-    @gauge.start_at(reading / unit)
-    @observer.start_at(reading / unit)
-    @profile.start_at(reading / unit)
+  if @sample_count == 0 { @start_at(reading / unit) }
+  @observe(reading / unit)
+  wanted = @steer(target / unit)
+
+  // No input is known to overflow an estimate, but one that did would stay NaN for good.
+  if wanted.is_finite() and @gauge.deviation().is_finite() {
+    @actuator.move_toward(wanted)
+  } else {
+    @start_over(reading / unit)
   }
 
-  @observe(reading / unit)
-  @steer(target / unit)
   @command()
 }
 
@@ -148,6 +161,23 @@ fn Controller.accepts(self, input: F64) -> Bool {
   setup.is_in_scale(input / @settings.reading_unit())
 }
 
+fn Controller.start_at(edit self, reading: F64) {
+  @gauge.start_at(reading)
+  @observer.start_at(reading)
+  @profile.start_at(reading)
+}
+
+// Forgets every estimate, as if it had just been switched on with its present command.
+fn Controller.start_over(edit self, reading: F64) {
+  disturbance = -@command()
+  @gauge = NoiseGauge(@order, disturbance, @settings.observer_speed * @settings.sample_period)
+  @observer = Observer(@order, disturbance)
+  @profile = Profile(@order)
+  @loads.start_over(disturbance)
+  @start_at(reading)
+  @has_started_over = true
+}
+
 fn Controller.observe(edit self, reading: F64) {
   // The speed that's reported is the one that the gains are made from.
   claim every Gains.new(_, used) returned _ { identical(used, @settings.pace(@observer_speed)) }
@@ -162,7 +192,7 @@ fn Controller.observe(edit self, reading: F64) {
   jitter = jitter_at_speed(@order, @gauge.deviation(), speed)
   seen = Observation { pace, command: @command(), disturbance: @disturbance(), jitter }
   @loads.watch(gains, seen)
-  @sample_count += 1
+  @sample_count = next_sample(@sample_count)
 }
 
 // The fastest observer speed in the user's range that keeps the jitter within its share.
@@ -172,7 +202,8 @@ fn Controller.speed_in_noise(self) -> F64 {
   speed.max_ignoring_nan(@settings.min_observer_speed).min_ignoring_nan(@settings.observer_speed)
 }
 
-fn Controller.steer(edit self, target: F64) {
+// Moves the path on, and returns the command that's wanted before the limits.
+fn Controller.steer(edit self, target: F64) -> F64 {
   pace = @settings.pace(@settings.response_speed)
   spare = @actuator.spare(@disturbance())
   @profile.advance(target, pace, spare)
@@ -182,5 +213,5 @@ fn Controller.steer(edit self, target: F64) {
   error.terms[error.order] += @command()
 
   correction = feedback.correction(error, pace, spare)
-  @actuator.move_toward(@profile.path.push() + correction - @disturbance())
+  @profile.path.push() + correction - @disturbance()
 }

@@ -76,3 +76,8 @@ fn pascals_triangle() -> [[F64; triangle_size]; triangle_size] {
 // A pace is the share of an error that's removed in each sample. It stays between 0 and 1 however
 // high the speed, so a long sample period can't make a filter unstable.
 pub fn pace_of(radians_per_sample: F64) -> F64 { -(-radians_per_sample).expm1() }
+
+// At a million samples a second, this overflows after 290,000 years.
+pub fn next_sample(sample: Int) -> Int {
+  sample.checked_add(1) else panic("there have been too many samples to count")
+}

@@ -4,7 +4,7 @@
 // a change if the estimate is then far enough from where it was. Its times are in the observer's
 // time constants, so they stretch when noise slows the observer.
 
-import ./chain { Order }
+import ./chain { Order, next_sample }
 import ./observer { Gains, Observer }
 
 // The input's real strength may be this many times larger or smaller than the user's guess.
@@ -74,6 +74,14 @@ pub fn LoadWatch.new(order: Order, disturbance: F64, threshold: F64) -> LoadWatc
   }
 }
 
+// Forgets all but the log and the count of samples.
+pub fn LoadWatch.start_over(edit self, disturbance: F64) {
+  fresh = LoadWatch(@order, disturbance, @threshold)
+  @phase = fresh.phase
+  @history = fresh.history
+  @echo = fresh.echo
+}
+
 // What the observer was given in one sample, and what it made of it.
 pub data Observation { pace: F64, command: F64, disturbance: F64, jitter: F64 }
 
@@ -81,7 +89,7 @@ pub fn LoadWatch.watch(edit self, gains: Gains, seen: Observation) {
   @echo.observe(gains, seen.command, reading: 0.0)
   level = Level { disturbance: seen.disturbance, command: -@echo.disturbance() }
   sample = @sample_count
-  @sample_count += 1
+  @sample_count = next_sample(sample)
 
   match @phase {
     :starting(time_left) => {

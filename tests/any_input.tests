@@ -12,6 +12,7 @@ fn checked_update(edit controller: Controller, target: F64, reading: F64) {
   expect settings.min_command <= command <= settings.max_command
   expect (command - previous).abs() <= settings.max_command_rate * settings.sample_period
   expect settings.min_observer_speed <= controller.observer_speed <= settings.observer_speed
+  expect not controller.has_started_over
   expect controller.disturbance().is_finite()
   expect controller.noise().is_finite() and controller.shaped_target().is_finite()
 }
@@ -24,6 +25,8 @@ test "any floats keep the rules" (inputs: List<(F64, F64)>) {
 
 // A positive number that's up to this many powers of ten from 1.
 fn magnitude(edit rng: Rng, decades: F64) -> F64 { 10.0.pow(decades * (2.0 * rng.float() - 1.0)) }
+
+fn any_of(edit rng: Rng, numbers: [F64]) -> F64 { numbers[rng.below(numbers.size)] }
 
 fn wild_settings(edit rng: Rng, decades: F64) -> Settings {
   speeds = [magnitude(edit rng, decades / 4.0), magnitude(edit rng, decades / 4.0)]
@@ -52,6 +55,37 @@ test "settings and inputs of any scale are refused, or keep the rules" (seed: u3
     if rng.chance(0.05) { reading = rng.normal() * magnitude(edit rng, decades) }
     checked_update(edit controller, target, reading)
   }
+}
+
+test "no estimate overflows, even at the edges of what's accepted" (seed: u32) {
+  var rng = random.new(seed)
+  order = each(1..=6)
+  slowest = 10.0.pow(-99.0 / F64(order + 1))
+  speeds = [slowest, 1e-3, 0.3, 100.0]
+  observer_speeds = [any_of(edit rng, speeds), any_of(edit rng, speeds)]
+  var controller = Controller(Settings {
+    order,
+    input_strength: 1.0,
+    sample_period: 1.0,
+    response_speed: any_of(edit rng, speeds),
+    observer_speed: max(observer_speeds[0], observer_speeds[1]),
+    min_observer_speed: min(observer_speeds[0], observer_speeds[1]),
+    min_command: any_of(edit rng, [-1e100, -1.0, 0.0]),
+    max_command: any_of(edit rng, [5e-324, 1.0, 1e100]),
+    max_command_rate: any_of(edit rng, [5e-324, 1.0, 1e100, F64.infinity()]),
+    jitter_share: any_of(edit rng, [1e-300, 0.01, 1e300]),
+  })
+
+  inputs = [-1e100, -1.0, 0.0, 5e-324, 1e100]
+  restlessness = any_of(edit rng, [0.01, 0.1, 1.0])
+  var target = 0.0, reading = 0.0
+  for _ in 0..500 {
+    if rng.chance(restlessness) { target = any_of(edit rng, inputs) }
+    if rng.chance(restlessness) { reading = any_of(edit rng, inputs) }
+    checked_update(edit controller, target, reading)
+  }
+
+  expect controller.sample_count == 500
 }
 
 test "a process that's held still has no noise at all, at any scale" (seed: u32) {
