@@ -2,6 +2,7 @@
 
 import adrc { Settings }
 import random { Rng }
+import ./rig { Rig }
 
 pub const winch = Settings {
   order: 2,
@@ -90,4 +91,19 @@ pub fn usual_move(settings: Settings) -> F64 {
 // The samples in this many time constants of a speed.
 pub fn samples_in(settings: Settings, time_constants: F64, speed: F64) -> Int {
   (time_constants / (speed * settings.sample_period)).ceil().to_int() else panic("too long a run")
+}
+
+// The white noise that shakes the estimate by just its share, at this observer speed. It's found by
+// adding up the squares of the estimate's response to one wrong reading, and not by the package's
+// formula.
+pub fn noise_that_slows_to(settings: Settings, speed: F64) -> F64 {
+  fixed = Settings { ..settings, observer_speed: speed, min_observer_speed: speed }
+  var rig = Rig.held_at(fixed, 0.0), squares = 0.0
+  blip = 1e-3 * usual_move(settings)
+  for sample in 0..samples_in(settings, 40.0, speed) {
+    rig.process.run(rig.controller.update(0.0, rig.process.output() + if sample == 1 { blip } else { 0.0 }))
+    squares += (rig.controller.disturbance() - rig.process.load).powi(2)
+  }
+
+  blip * settings.jitter_share * range_of(settings) / squares.sqrt()
 }

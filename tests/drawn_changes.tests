@@ -1,0 +1,184 @@
+// Which changes get logged, on machines of any order, units and tuning. The times and sizes here
+// are those in NOTES.md.
+
+import adrc { Settings }
+import random { Rng }
+import ./machines {
+  drawn_machine, drawn_strength_ratio, noise_that_slows_to, range_of, samples_in, spread,
+  usual_move,
+}
+import ./rig { Rig }
+
+// The observer's settling time at a speed, in samples. Coarse sampling stretches it a little.
+fn settling(settings: Settings, speed: F64) -> Int {
+  pace = 1.0 - (-speed * settings.sample_period).exp()
+  samples_in(settings, F64(2 * settings.order + 5), pace / settings.sample_period)
+}
+
+fn top_settling(settings: Settings) -> Int { settling(settings, settings.observer_speed) }
+
+fn threshold(settings: Settings) -> F64 { settings.load_change_share * range_of(settings) }
+
+// A machine with a drawn threshold, and perhaps a rate limit, that's holding its load at 0.
+fn drawn_rig(edit rng: Rng, order: Int, strength_ratio: F64 = 1.0) -> Rig {
+  var settings = drawn_machine(edit rng, order)
+  settings.load_change_share = spread(edit rng, 0.005, 0.1)
+  if rng.chance(0.5) {
+    settings.max_command_rate =
+      spread(edit rng, 0.1, 10.0) * range_of(settings) * settings.response_speed
+  }
+
+  var rig = Rig { ..Rig(settings, strength_ratio), rng: random.new(rng.below(1_000_000)) }
+  rig.process.load = -settings.initial_command
+  rig
+}
+
+// Holds a target of 0 for this many of the observer's settling times, at its top speed.
+fn wait(edit rig: Rig, settling_times: F64) {
+  samples = settling_times * F64(top_settling(rig.controller.settings))
+  rig.run(target: 0.0, samples: samples.to_int() else panic("too long a run"))
+}
+
+fn either_way(edit rng: Rng) -> F64 {
+  if rng.chance(0.5) { 1.0 } else { -1.0 }
+}
+
+test "a step over the threshold is logged once, promptly, with its size" (seed: u32) {
+  var rng = random.new(seed), rig = drawn_rig(edit rng, each(1..=6))
+  settings = rig.controller.settings
+  wait(edit rig, 2.1 + rng.float())
+  happened = rig.controller.sample_count
+  before = rig.process.load
+  step =
+    either_way(edit rng) * spread(edit rng, 1.25 * threshold(settings), 0.3 * range_of(settings))
+  rig.process.load += step
+  wait(edit rig, 10.0)
+
+  changes = rig.controller.load_changes()
+  expect changes.size == 1
+  change = changes[0]
+  expect 0 < change.start - happened <= top_settling(settings) / 2
+  expect top_settling(settings) <= change.end - change.start <= 4 * top_settling(settings) + 1
+  expect change.before.is_near(before, 0.05 * step.abs())
+  expect change.after.is_near(before + step, 0.05 * step.abs())
+}
+
+test "it's logged once with a rough strength too" (seed: u32) {
+  order = each(1..=4)
+  var rng = random.new(seed)
+  var rig = drawn_rig(edit rng, order, drawn_strength_ratio(edit rng, order))
+  settings = rig.controller.settings
+  wait(edit rig, 2.1 + rng.float())
+  happened = rig.controller.sample_count
+  step =
+    either_way(edit rng) * spread(edit rng, 1.25 * threshold(settings), 0.35 * range_of(settings))
+  rig.process.load += step
+  wait(edit rig, 10.0)
+
+  changes = rig.controller.load_changes()
+  expect changes.size == 1
+  expect 0 < changes[0].start - happened <= top_settling(settings) / 2
+  expect (changes[0].after - changes[0].before) / step > 0.0
+}
+
+test "a step under the threshold isn't logged, even with a rough strength" (seed: u32) {
+  order = each(1..=6)
+  var rng = random.new(seed)
+  var rig = drawn_rig(edit rng, order, drawn_strength_ratio(edit rng, order))
+  wait(edit rig, 2.1 + rng.float())
+  rig.process.load += either_way(edit rng) * spread(edit rng, 0.3, 0.95)
+    * threshold(rig.controller.settings)
+  wait(edit rig, 10.0)
+  expect rig.controller.load_changes() == []
+}
+
+test "a load that arrives in the first settling time isn't logged" (seed: u32) {
+  order = each(1..=6)
+  var rng = random.new(seed)
+  var rig = drawn_rig(edit rng, order, drawn_strength_ratio(edit rng, order))
+  if rng.chance(0.5) { wait(edit rig, rng.float()) }
+  rig.process.load += 0.8 * (rng.float() - 0.5) * range_of(rig.controller.settings)
+  wait(edit rig, 12.0)
+  expect rig.controller.load_changes() == []
+}
+
+test "a short knock isn't logged" (seed: u32) {
+  var rng = random.new(seed), rig = drawn_rig(edit rng, each(1..=6))
+  wait(edit rig, 2.1 + rng.float())
+  held = rig.process.load
+  rig.process.load += either_way(edit rng) * spread(edit rng, 1.0, 5.0)
+    * threshold(rig.controller.settings)
+  wait(edit rig, spread(edit rng, 0.1, 0.3))
+  rig.process.load = held
+  wait(edit rig, 10.0)
+  expect rig.controller.load_changes() == []
+}
+
+test "a drift of several thresholds isn't logged if it's slow" (seed: u32) {
+  var rng = random.new(seed), rig = drawn_rig(edit rng, each(1..=6))
+  settings = rig.controller.settings
+  per_settling_time = either_way(edit rng) * spread(edit rng, 0.2, 0.5) * threshold(settings)
+  wait(edit rig, 2.1)
+  for _ in 0..12 * top_settling(settings) {
+    rig.process.load += per_settling_time / F64(top_settling(settings))
+    rig.step(target: 0.0)
+  }
+
+  expect rig.controller.load_changes() == []
+}
+
+test "long moves aren't logged, and don't move the estimate" (seed: u32) {
+  order = each(1..=4)
+  var rng = random.new(seed)
+  ratio = if rng.chance(0.3) { 1.0 } else { drawn_strength_ratio(edit rng, order) }
+  var rig = drawn_rig(edit rng, order, ratio)
+  settings = rig.controller.settings
+  wait(edit rig, 2.1)
+  for _ in 0..4 {
+    target = rng.normal() * spread(edit rng, 1.0, 100.0) * usual_move(settings)
+    for _ in 0..samples_in(settings, spread(edit rng, 1.0, 10.0), settings.response_speed) {
+      rig.step(target)
+      if ratio == 1.0 {
+        expect rig.controller.disturbance().is_near(rig.process.load, 1e-6 * range_of(settings))
+      }
+    }
+  }
+
+  expect rig.controller.load_changes() == []
+}
+
+test "an overload is logged once, and the limits that it leads to aren't" (seed: u32) {
+  order = each(1..=4)
+  var rng = random.new(seed)
+  ratio = if rng.chance(0.3) { 1.0 } else { drawn_strength_ratio(edit rng, order) }
+  var rig = drawn_rig(edit rng, order, ratio)
+  settings = rig.controller.settings
+  wait(edit rig, 2.1)
+  step = either_way(edit rng) * spread(edit rng, 0.6, 2.0) * range_of(settings)
+  rig.process.load += step
+  rig.run(target: 0.0, samples: samples_in(settings, 20.0, settings.response_speed))
+  expect rig.controller.command()
+    == if step > 0.0 { settings.min_command } else { settings.max_command }
+  expect rig.controller.load_changes().size == 1
+  if ratio == 1.0 {
+    expect rig.controller.disturbance().is_near(rig.process.load, 1e-6 * range_of(settings))
+  }
+}
+
+test "noise isn't logged, from the start or in a burst, but a step under it is" (seed: u32) {
+  var rng = random.new(seed), rig = drawn_rig(edit rng, each(1..=3))
+  settings = rig.controller.settings
+  if rng.chance(0.5) { wait(edit rig, 3.0) }
+  rig.noise =
+    noise_that_slows_to(settings, spread(edit rng, 1.0, 5.0) * settings.min_observer_speed)
+  slow_settling = settling(settings, settings.min_observer_speed)
+  rig.run(target: 0.0, samples: 10 * slow_settling)
+  expect rig.controller.load_changes() == []
+
+  happened = rig.controller.sample_count
+  rig.process.load += either_way(edit rng) * spread(edit rng, 0.25, 0.4) * range_of(settings)
+  rig.run(target: 0.0, samples: 6 * slow_settling)
+  changes = rig.controller.load_changes()
+  expect changes.size == 1
+  expect (changes[0].start - happened).abs() <= 2 * slow_settling
+}
