@@ -20,7 +20,7 @@
 - A target or a reading is too large if it's over 1e100 times `input_strength * sample_period^order`.
 - A long move uses about half of the rate limit, and half of the command that's left once the load is held. At order 1, it may use the whole command.
 - Above order 1, a tight rate limit also slows the recovery from a load, so that the command can keep up.
-- Noise is whatever an observer at 3 times the top speed can't follow, averaged over about `20 / observer_speed` seconds. One wild reading slows the observer for a while.
+- Noise is whatever an observer at 3 times the top speed can't follow, averaged over about `20 / observer_speed` seconds. One wild reading slows the observer for a while. At order 1, so can a large step in the load, if `observer_speed * sample_period` is over 0.1.
 - The observer's settling time is about `(2 * order + 5)` divided by its present speed, and a little more if samples are far apart. No load change is logged from the first two settling times.
 - A load change starts at the sample where it was noticed, a little after it happened. It's logged one to four settling times later.
 - Changes within one settling time count as one. So a knock that's over by then isn't logged, and nor is a slow drift.
