@@ -51,11 +51,15 @@ pub type Controller {
   claim @loads.sample_count == @sample_count
 
 pub fn Controller.new(settings: Settings) -> Controller fails BadSetting {
+  claim never panics
   claim if succeeds {
     identical(result.settings, settings) and result.sample_count == 0
   }
 
   claim if succeeds { result.command() == settings.initial_command }
+  claim if succeeds {
+    result.load_changes().is_empty() and not result.has_started_over
+  }
 
   settings.check()
   order = Order(settings.order)
@@ -104,6 +108,12 @@ pub fn Controller.update(edit self, target: F64, reading: F64) -> F64 fails BadI
   // Nothing that has been logged is lost or altered.
   claim identical(@load_changes()[..(old self).load_changes().size], (old self).load_changes())
 
+  // An update logs at most one change. It ends on this sample, and started on an earlier one.
+  claim @load_changes().size <= (old self).load_changes().size + 1
+  claim every change in @load_changes()[(old self).load_changes().size..] {
+    change.start < change.end and change.end == old @sample_count
+  }
+
   // The observer is told the command after its limits, or what they cut off would look like a load.
   claim before Observer.observe(_, _, held, _) { identical(held, (old self).command()) }
 
@@ -116,7 +126,7 @@ pub fn Controller.update(edit self, target: F64, reading: F64) -> F64 fails BadI
   wanted = @steer(target / unit)
 
   // No input is known to overflow an estimate, but one that did would stay NaN for good.
-  if wanted.is_finite() and @gauge.deviation().is_finite() {
+  if wanted.is_finite() and @disturbance().is_finite() and @gauge.deviation().is_finite() {
     @actuator.move_toward(wanted)
   } else {
     @start_over(reading / unit)
@@ -158,6 +168,8 @@ pub fn Controller.take_load_changes(edit self) -> List<LoadChange> {
 pub spec fn Controller.earliest_next_change(self) -> Int { @loads.earliest_start() }
 
 fn Controller.accepts(self, input: F64) -> Bool {
+  claim if result { input.is_finite() }
+
   setup.is_in_scale(input / @settings.reading_unit())
 }
 

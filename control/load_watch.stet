@@ -49,6 +49,7 @@ pub type LoadWatch {
   echo: Observer,
 }
   claim 0 <= @earliest_start() <= @sample_count
+  claim if @phase is :settling(suspect) { suspect.start < @sample_count }
   claim every change in @changes { 0 <= change.start <= change.end < @earliest_start() }
   claim are_apart(@changes)
 

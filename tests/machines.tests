@@ -101,7 +101,9 @@ pub fn noise_that_slows_to(settings: Settings, speed: F64) -> F64 {
   var rig = Rig.held_at(fixed, 0.0), squares = 0.0
   blip = 1e-3 * usual_move(settings)
   for sample in 0..samples_in(settings, 40.0, speed) {
-    rig.process.run(rig.controller.update(0.0, rig.process.output() + if sample == 1 { blip } else { 0.0 }))
+    rig.process.run(
+      rig.controller.update(0.0, rig.process.output() + if sample == 1 { blip } else { 0.0 })
+    )
     squares += (rig.controller.disturbance() - rig.process.load).powi(2)
   }
 

@@ -62,6 +62,14 @@ test "a refused update changes nothing" {
   expect rig.run(target: 1.0, samples: 10) == undisturbed.run(target: 1.0, samples: 20)[10..]
 }
 
+test "an input is too large from 1e100 times what a command of 1 does in a sample" {
+  var controller = Controller(good)
+  limit = each(1e100, -1e100) * good.input_strength * good.sample_period * good.sample_period
+  expect controller.update(1.001 * limit, 0.0) fails :target
+  expect controller.update(0.0, 1.001 * limit) fails :reading
+  expect controller.update(0.999 * limit, 0.999 * limit) succeeds
+}
+
 test "a refusal says what's wrong" {
   expect "{adrc.BadSetting.order}" == "order must be from 1 to 6"
   expect "{adrc.BadInput.reading}" == "the reading is NaN, infinite or too large to compute with"
