@@ -1,0 +1,58 @@
+// These feed the watch its estimates directly, to try each of its rules right at the edge. The
+// command stays at 0, so a wrong strength could explain half of any change.
+
+const pace = 0.1
+const settling_samples = 70
+
+// A watch with a threshold of 1, that has finished starting.
+fn steady_watch() -> LoadWatch {
+  var watch = LoadWatch(order: 1, disturbance: 0.0, threshold: 1.0)
+  watch.feed(0.0, samples: 200)
+  watch
+}
+
+fn LoadWatch.feed(edit self, disturbance: F64, samples: Int, jitter: F64 = 0.0) {
+  for _ in 0..samples {
+    @watch(Gains(1, pace), Observation { pace, command: 0.0, disturbance, jitter })
+  }
+}
+
+test "a change is only logged if it's over the threshold whatever the strength" {
+  var watch = steady_watch()
+  size = each(1.99, 2.01)
+  watch.feed(each(size, -size), samples: 500)
+  expect watch.changes.map(change => change.start) == if size > 2.0 { [200] } else { [] }
+}
+
+test "a change has to be 8 times the most jitter that there was while it settled" {
+  var watch = steady_watch()
+  size = each(15.9, 16.1)
+  watch.feed(size, samples: each(0, 30))
+  watch.feed(size, samples: 1, jitter: 1.0)
+  watch.feed(size, samples: 500)
+  expect watch.changes.size == if size > 16.0 { 1 } else { 0 }
+}
+
+test "a change that's in doubt is kept for four settling times, and no longer" {
+  var watch = steady_watch()
+  extra = each(-5, 5)
+  watch.feed(1.5, samples: 4 * settling_samples + extra)
+  watch.feed(2.5, samples: 500)
+  expect watch.changes.map(change => change.start) == if extra < 0 { [200] } else { [] }
+}
+
+test "a watch that starts over waits as a new one does, and then logs again" {
+  var watch = steady_watch()
+  watch.watch(Gains(1, pace), Observation {
+    pace,
+    command: F64.nan(),
+    disturbance: 0.0,
+    jitter: 0.0,
+  })
+
+  watch.start_over(disturbance: 0.0)
+  watch.feed(5.0, samples: 199)
+  watch.feed(10.0, samples: 500)
+  expect watch.changes.map(change => (change.start, change.before, change.after))
+    == [(400, 5.0, 10.0)]
+}
