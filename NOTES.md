@@ -1,6 +1,7 @@
 # Notes
 ## Open questions
-- **Rule 5 doesn't hold at order 6 if a load first carries the process extremely far.** That chain is 1e22 from its target after 10,000 s with a rate limit of 1 and a load of 0.99, or with 0.01 and 0.3. Should the top order be lower, or the rule promise less?
+- **Rule 5 doesn't hold at orders 5 and 6 if a load first carries the process extremely far.** Take the tests' usual chain: a strength of 2^order, a period of 0.01, a response speed of 2, an observer of 4 to 15, and commands from -1 to 1. With a load of 0.99, it runs away at order 6 under a rate limit of 1, and at order 5 under one of 0.05. Once it's some 1e10 from its target, an F64's rounding of the reading is itself heavy noise, and no share of the limits that was tried helps. Should the top order be 4, or the rule promise less?
+- **May rate-limited runs above order 1 change their answers to keep rule 5?** An earlier ticket asked that its own fixes keep them. That's taken to be about that ticket alone, since a winch could otherwise swing without end. The price is a slower recovery under a tight rate limit: at order 2, up to about 1.7 times as long, and straying up to 1.4 times as far. `correction_step_share` in control/feedback.stet sets that, and 1 gives the old answers.
 - Rule 8's "held still" is taken to mean that `initial_command` balances the load, and the target is where the process is. One that's clamped while the command moves looks like a changing load, and a jump in the command can then slow a fast observer. Should the rule cover that too?
 
 ## Rules that must always hold

@@ -62,16 +62,25 @@ It prints `80.0 °C, against -300 W` and `load changed at 5020`. demo/main.stet 
 
 ## What's proved
 For any settings, targets and readings, in real floating-point arithmetic:
-- An update always ends, and never panics, short of running out of memory or counting 2^63 samples.
+- Making a controller never panics. An update always ends, and never panics, short of running out of memory or counting 2^63 samples.
 - Each command is a finite number within the size limits, and between the previous command minus and plus `max_command_rate * sample_period`.
 - The observer is only ever told the command that was really returned, never the one that was wanted before the limits.
 - The observer's speed stays inside your range.
-- Logged load changes never overlap, even with ones that you've already taken. Each starts and ends on a sample that has happened, and no update loses or alters one.
-- A refused update changes nothing.
+- Logged load changes never overlap, even with ones that you've already taken. Each ends on the sample whose update logged it, and starts on an earlier one that happened. No update loses or alters one.
+- A target or a reading that's NaN or infinite is refused, and a refused update changes nothing.
 
-## What's only tested or checked
-- Tested on simulated processes: that hitting a limit doesn't move the estimate or get logged, that loads are canceled, that paths are smooth, that noise slows the observer, and which changes get logged. With a wrong `input_strength`, the estimate includes that error's share of the command, and the log allows for it.
-- Tested at every order: that moving the sensor's zero changes nothing but the shaped target, apart from rounding, and that a perfect sensor shows no noise while `initial_command` holds the process still at its target.
-- Stability isn't proved. Recovery is tested at every order, from loads of up to 90% of the size limit, with rate limits that let the command get there in a second. Tighter rate limits are only tested with a few loads. At order 6, a far tighter one or a heavier load can make the process run away. NOTES.md has the cases.
-- It's tested that the rate limit also holds to the last bit when you measure it by subtracting two commands.
-- Every update checks that its estimates are finite, and starts them over if they aren't. It's tested that it then recovers, and that inputs at the edges of what's accepted don't cause it.
+The proofs stop there. They don't say that a command is a good one, that the estimate is right, or that the right changes get logged.
+
+## What's checked on every update
+That the estimates are finite. If they aren't, the update holds its command and starts them over, which is why NaN can't get out. It's tested that the controller then recovers, and that inputs at the edges of what's accepted don't cause it.
+
+## What's only tested
+Most of these run on simulated machines whose units, tuning, loads and noise are drawn at random, with an observer 5 to 10 times as fast as the response.
+- **That a steady load is canceled,** at every order, with a strength as rough as the table above allows. Loads take up to 95% of the command's reach from the middle of its range, or 80% at orders 5 and 6. The rate limit may make that reach take up to `30 / response_speed` seconds. Canceling under noise is only tested at orders 1 and 2.
+- **Stability isn't proved, and orders 5 and 6 can still run away** under a heavier load and a tight rate limit. NOTES.md has the cases.
+- **Which changes get logged:** a step of 1.25 times the threshold or more is, once and promptly, and one under the threshold, a knock, a drift or a long move isn't. Nor is noise, at orders 1 to 3.
+- **That hitting a limit doesn't move the estimate or get logged,** at orders 1 to 4. With a wrong `input_strength`, the estimate includes that error's share of the command, and the log allows for it.
+- **That noise is measured, and slows the observer** just enough to hold the jitter, at every order, and that the observer recovers.
+- At every order: that moving the sensor's zero changes nothing but the shaped target, apart from rounding, that other units change nothing, and that a perfect sensor shows no noise while `initial_command` holds the process still at its target.
+- On a few fixed settings: that paths are smooth, that the command doesn't chatter under a rate limit, and which settings and finite inputs are refused.
+- That the rate limit also holds to the last bit when you measure it by subtracting two commands.
