@@ -1,4 +1,5 @@
 import adrc { Settings }
+import ./machines { winch }
 import ./rig { Rig, usual_settings }
 
 test "the process follows a path that runs straight to the target" {
@@ -47,6 +48,21 @@ test "a heavy weight is lowered no faster than it can be stopped" {
   var rig = Rig(Settings { ..usual_settings(2), initial_command: 0.85 }, each(0.5, 1.0, 2.0))
   rig.process.load = -0.85
   expect rig.run(target: -30.0, samples: 4000).all(height => height >= -30.01)
+  expect rig.process.output().is_near(-30.0, 1e-6)
+}
+
+test "so is one that the controller wasn't told of" {
+  var rig = Rig(winch)
+  rig.process.load = each(-570.0, -585.0)
+  expect rig.run(target: -30.0, samples: 20_000).all(height => height >= -30.01)
+  expect rig.process.output().is_near(-30.0, 1e-6)
+}
+
+test "and one that lands on the way down" {
+  var rig = Rig.held_at(winch, 0.0)
+  rig.run(target: -30.0, samples: each(250, 1000))
+  rig.process.load = -560.0
+  expect rig.run(target: -30.0, samples: 20_000).all(height => height >= -30.01)
   expect rig.process.output().is_near(-30.0, 1e-6)
 }
 
