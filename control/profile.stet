@@ -6,12 +6,16 @@ import ./feedback { Budget }
 // A path uses about this much of what the actuator can spare. The rest is for correcting errors.
 const budget_share = 0.5
 
+// A path that closes on its target at this share of its pace is under way. A long move gets to
+// about 0.4.
+const under_way_share = 0.02
+
 pub type Profile {
   // Where the process should be, how it should be moving, and the push that keeps it on the path.
   pub readonly path: Chain,
 
-  // The push that a long move is counting on, or 0 if there's no such move. It can't be taken back
-  // midway, or the path would have too little left to stop with.
+  // The push that a long move is counting on to stop with, or 0 if no such move is under way.
+  // Friction can use up the spare push midway, and gives it back as the process slows.
   promised_push: F64 = 0.0,
 }
 
@@ -26,9 +30,17 @@ pub fn Profile.advance(edit self, target: F64, top_pace: F64, spare: Budget) {
   remaining.terms[0] -= target
 
   var pace = path_pace(remaining, top_pace, spare)
-  @promised_push = if pace < top_pace { max(spare.push, @promised_push) } else { 0.0 }
+  is_under_way = remaining.terms[1].abs() > under_way_share * pace * remaining.terms[0].abs()
+  @promised_push = if pace < top_pace and is_under_way {
+    max(spare.push, @promised_push)
+  } else {
+    0.0
+  }
+
+  // A new load may have taken the promised push for good, so it's never used to gather speed.
   if @promised_push > spare.push {
-    pace = path_pace(remaining, top_pace, Budget { ..spare, push: @promised_push })
+    promised_pace = path_pace(remaining, top_pace, Budget { ..spare, push: @promised_push })
+    pace = max(pace, stopping_pace(remaining, promised_pace))
   }
 
   @path.advance(command: 0.0)
@@ -39,4 +51,11 @@ fn path_pace(remaining: Chain, top_pace: F64, spare: Budget) -> F64 {
   // As the push builds up gradually, it peaks at less than 1 / (order + 2) of its budget.
   push = spare.push * budget_share * F64(remaining.order + 2)
   feedback.affordable_pace(remaining, top_pace, Budget { push, step: spare.step * budget_share })
+}
+
+// The pace that stops a path at its target by braking steadily from now on, which is twice the
+// share of the distance that it covers in a sample. One that's moving away gets the top pace.
+fn stopping_pace(remaining: Chain, top_pace: F64) -> F64 {
+  pace = -2.0 * remaining.terms[1] / remaining.terms[0]
+  if 0.0 <= pace < top_pace { pace } else { top_pace }
 }
