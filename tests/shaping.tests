@@ -1,5 +1,5 @@
 import adrc { Settings }
-import ./machines { winch }
+import ./machines { heater, winch }
 import ./rig { Rig, usual_settings }
 
 test "the process follows a path that runs straight to the target" {
@@ -78,4 +78,27 @@ test "the path stops at its target even if friction uses up the actuator on the 
   }
 
   expect rig.process.output().is_near(50.0, 1e-6)
+}
+
+test "an oven that's heating flat out stops when its target is lowered" {
+  var rig = Rig.held_at(Settings { ..heater, initial_command: 0.0 }, 20.0)
+  var target = each(100.0, 400.0, 1000.0)
+  for sample in 0..5000 {
+    if sample == 600 { target = 70.0 }
+    rig.process.load = -2.0 * (rig.process.output() - 20.0)
+    expect rig.step(target) < 72.0
+  }
+
+  expect rig.process.output().is_near(70.0, 1e-6)
+}
+
+test "a winch that drag has held back stops where it's told to" {
+  var rig = Rig.held_at(winch, 0.0), target = 30.0
+  for sample in 0..15_000 {
+    if sample == 5000 { target = rig.process.output() }
+    rig.process.load = -196.2 - 800.0 * rig.process.state[1]
+    expect rig.step(target) < target + 0.25
+  }
+
+  expect rig.process.output().is_near(target, 1e-3)
 }
