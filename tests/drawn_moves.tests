@@ -49,3 +49,54 @@ test "a long move stops at its target, under a load that it wasn't told of" (see
 
   expect progress.is_near(1.0, 1e-4)
 }
+
+// Runs with a drag that takes all of the command's reach at this speed, so that no path can make
+// the process go faster. At order 1, the size limits do that by themselves.
+fn step_with_drag(edit rig: Rig, target: F64, top_speed: F64) -> ignorable F64 {
+  settings = rig.controller.settings
+  if rig.process.state.get(1) is some(speed) {
+    drag = range_of(settings) / 2.0 * speed / top_speed * settings.input_strength.sign()
+    rig.process.load = -settings.initial_command - drag
+  }
+
+  rig.step(target)
+}
+
+test "a process that has fallen behind its path doesn't chase an old target" (seed: u32) {
+  var rng = random.new(seed), rig = drawn_rig(edit rng, each(1..=2))
+  settings = rig.controller.settings
+  move = rng.normal().sign() * usual_move(settings)
+  top_speed = spread(edit rng, 0.5, 2.0) * move.abs() * settings.response_speed
+  old_target = spread(edit rng, 200.0, 2000.0) * move
+  for _ in 0..response_samples(settings, spread(edit rng, 10.0, 50.0)) {
+    step_with_drag(edit rig, old_target, top_speed)
+  }
+
+  // Distances are in usual moves. The new target is behind the process, at it or ahead of it.
+  here = rig.process.output() / move
+  target = here + if rng.chance(0.3) { 0.0 } else { 40.0 * (rng.float() - 0.5) }
+  for _ in 0..response_samples(settings, 150.0) {
+    expect step_with_drag(edit rig, target * move, top_speed) / move < max(here, target) + 5.0
+  }
+
+  expect (rig.process.output() / move).is_near(target, 0.01)
+}
+
+test "a path to a steady target never turns back, however the process strays" (seed: u32) {
+  order = each(1..=6)
+  var rng = random.new(seed), rig = drawn_rig(edit rng, order)
+  settings = rig.controller.settings
+  span = spread(edit rng, 1.0, 10.0)
+  target = rng.normal().sign() * usual_move(settings) * span.powi(order)
+  var progress = 0.0
+  for _ in 0..response_samples(settings, 10.0 * span) {
+    if rng.chance(0.005) {
+      rig.process.load = 0.5 * (rng.float() - 0.5) * range_of(settings) - settings.initial_command
+    }
+
+    before = progress
+    rig.step(target)
+    progress = rig.controller.shaped_target() / target
+    expect before - 1e-9 <= progress <= 1.0 + 1e-9
+  }
+}
