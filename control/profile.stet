@@ -17,11 +17,36 @@ pub type Profile {
   // The push that a long move is counting on to stop with, or 0 if no such move is under way.
   // Friction can use up the spare push midway, and gives it back as the process slows.
   promised_push: F64 = 0.0,
+
+  // The sign of the way from the process to its target, when the path was last between them.
+  heading: F64 = 0.0,
 }
 
 pub fn Profile.new(order: Order) -> Profile { Profile { path: Chain(order) } }
 
 pub fn Profile.start_at(edit self, reading: F64) { @path.terms[0] = reading }
+
+// A path can run far ahead of a process that's held back by its limits. If the target is then
+// brought nearer, the path would lead the process on past it, so it starts again from the process.
+// That isn't done if the process is the one that's ahead, since the path then serves to brake it.
+pub fn Profile.rejoin_if_overrun(edit self, process: Chain, target: F64, slack: F64) {
+  position = process.terms[0]
+  overrun = distance_outside(@path.terms[0], min(position, target), max(position, target))
+
+  // A path that has overflowed is left for the controller to notice and report.
+  has_overrun = overrun.is_finite() and overrun * @heading > slack
+  if has_overrun {
+    @path = process
+    @path.terms[@path.order] = 0.0
+  }
+
+  if has_overrun or overrun.abs() <= slack { @heading = (target - position).sign() }
+}
+
+// It's positive above the range, negative below it, and 0 inside it.
+fn distance_outside(point: F64, low: F64, high: F64) -> F64 {
+  max(point - high, 0.0) + min(point - low, 0.0)
+}
 
 // Moves one sample toward the target. It steers by changing the push, so even that has no jumps.
 pub fn Profile.advance(edit self, target: F64, top_pace: F64, spare: Budget) {
