@@ -1,5 +1,6 @@
 import adrc { Settings }
 import random
+import ./machines { winch }
 import ./rig { Rig, usual_settings }
 
 test "each step in the load is logged once, just after it happens" {
@@ -27,6 +28,18 @@ test "the threshold decides whether a small step is logged" {
   rig.process.load = 0.1
   rig.run(target: 0.0, samples: 500)
   expect rig.controller.load_changes().size == if share < 0.05 { 1 } else { 0 }
+}
+
+test "a crate that bumps the hook before it lands is logged" {
+  var rig = Rig.held_at(winch, 0.0)
+  for (load, samples) in [(-196.2, 1000), (-296.2, 20), (-196.2, each(90..=120)), (-286.2, 1000)] {
+    rig.process.load = load
+    rig.run(target: 0.0, samples)
+  }
+
+  changes = rig.controller.load_changes()
+  expect changes.size == 1
+  expect changes[0].before.is_near(-196.2, 15.0) and changes[0].after.is_near(-286.2, 15.0)
 }
 
 test "a load that was there from the start isn't a change" {
