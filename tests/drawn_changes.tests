@@ -114,6 +114,56 @@ test "a short knock isn't logged" (seed: u32) {
   expect rig.controller.load_changes() == []
 }
 
+// How far the real load is from where the log last put it, in thresholds.
+fn unlogged_change(rig: Rig) -> F64 {
+  settings = rig.controller.settings
+  logged = rig.controller.load_changes().last()?.after else -settings.initial_command
+  (rig.process.load - logged).abs() / threshold(settings)
+}
+
+// The first events in these two tests are mild, and the second test stops at order 3, since a
+// command that's swinging can hide a step. See NOTES.md.
+test "a step is logged, however soon it follows a false alarm" (seed: u32) {
+  var rng = random.new(seed), rig = drawn_rig(edit rng, each(1..=6))
+  settings = rig.controller.settings
+  wait(edit rig, 2.1 + rng.float())
+
+  // The alarm is a knock, or a step that's under the threshold.
+  way = either_way(edit rng)
+  held = rig.process.load
+  rig.process.load += way * spread(edit rng, 0.5, 0.95) * threshold(settings)
+  wait(edit rig, 0.3)
+  if rng.chance(0.5) { rig.process.load = held }
+  wait(edit rig, 1.5 * rng.float())
+  rig.process.load += way * spread(edit rng, 1.5, 2.5) * threshold(settings)
+  wait(edit rig, 10.0)
+  expect unlogged_change(rig) < 1.0
+}
+
+test "the log ends on the real load, however soon one step follows another" (seed: u32) {
+  var rng = random.new(seed), rig = drawn_rig(edit rng, each(1..=3))
+  wait(edit rig, 2.1 + rng.float())
+  way = either_way(edit rng)
+  for gap in [0.1 + 1.5 * rng.float(), 10.0] {
+    rig.process.load += way * spread(edit rng, 1.5, 2.0) * threshold(rig.controller.settings)
+    wait(edit rig, gap)
+  }
+
+  expect unlogged_change(rig) < 0.5
+}
+
+test "a load that comes, and goes two settling times later, is logged twice" (seed: u32) {
+  var rng = random.new(seed), rig = drawn_rig(edit rng, each(1..=6))
+  wait(edit rig, 2.1 + rng.float())
+  held = rig.process.load
+  rig.process.load += either_way(edit rng) * spread(edit rng, 2.0, 4.0)
+    * threshold(rig.controller.settings)
+  wait(edit rig, 2.0 + rng.float())
+  rig.process.load = held
+  wait(edit rig, 10.0)
+  expect rig.controller.load_changes().size == 2
+}
+
 test "a drift of several thresholds isn't logged if it's slow" (seed: u32) {
   var rng = random.new(seed), rig = drawn_rig(edit rng, each(1..=6))
   settings = rig.controller.settings
