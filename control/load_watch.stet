@@ -31,7 +31,8 @@ data Level { disturbance: F64, command: F64 }
 data History { recent: Level, earlier: Level }
 
 // A change that may be under way. `jitter` is the most that there has been since it started.
-data Suspect { start: Int, before: Level, jitter: F64, age: F64 = 0.0 }
+// `lately` trails the level by one time constant, so it shows whether that's still moving.
+data Suspect { start: Int, before: Level, lately: Level, jitter: F64, age: F64 = 0.0 }
 
 // While it's starting, the observer is finding a load that was there all along.
 type Phase = starting(F64) | steady | settling(Suspect)
@@ -100,7 +101,12 @@ pub fn LoadWatch.watch(edit self, gains: Gains, seen: Observation) {
     :steady => {
       onset = max(onset_share * @threshold, noise_margin * seen.jitter)
       if load_shift(@history.recent, level).least >= onset {
-        @phase = :settling(Suspect { start: sample, before: @history.earlier, jitter: seen.jitter })
+        @phase = :settling(Suspect {
+          start: sample,
+          before: @history.earlier,
+          lately: level,
+          jitter: seen.jitter,
+        })
       }
 
       @history.follow(level, seen.pace / F64(@order + 1))
@@ -108,7 +114,7 @@ pub fn LoadWatch.watch(edit self, gains: Gains, seen: Observation) {
     :settling(suspect) => {
       match suspect.verdict(level, @order, @threshold) {
         :too_early => {
-          @phase = :settling(suspect.aged(seen))
+          @phase = :settling(suspect.aged(seen, level))
           return
         }
         :changed => @changes.push(suspect.ended(sample, level))
@@ -129,18 +135,26 @@ fn Suspect.verdict(self, level: Level, order: Order, threshold: F64) -> Verdict 
   if @age < settling_time(order) { return :too_early }
   needed = max(threshold, 2.0 * noise_margin * @jitter)
   shift = load_shift(@before, level)
-  if shift.least >= needed { return :changed }
+  is_changed = shift.least >= needed
+
+  // A verdict in the middle of a later step would cut it in two, and each part could be too small
+  // to log. So it waits while the load may be moving fast enough to make a change in a settling
+  // time. A sure change doesn't wait for motion that the command could explain, or it would often
+  // merge with the next. If the command is still, the two speeds are the same.
+  motion = load_shift(@lately, level)
+  speed = if is_changed { strength_error * strength_error * motion.least } else { motion.most }
+  is_moving = speed * settling_time(order) >= needed
 
   // The doubt shrinks as the command comes to balance the load, so it's worth waiting a while.
-  if shift.most >= needed and @age < patience * settling_time(order) {
-    :too_early
-  } else {
-    :unchanged
-  }
+  is_in_doubt = not is_changed and shift.most >= needed
+  if (is_moving or is_in_doubt) and @age < patience * settling_time(order) { return :too_early }
+  if is_changed { :changed } else { :unchanged }
 }
 
-fn Suspect.aged(self, seen: Observation) -> Suspect {
-  Suspect { ..self, jitter: max(@jitter, seen.jitter), age: @age + seen.pace }
+fn Suspect.aged(self, seen: Observation, level: Level) -> Suspect {
+  var lately = @lately
+  lately.move_toward(level, seen.pace)
+  Suspect { ..self, lately, jitter: max(@jitter, seen.jitter), age: @age + seen.pace }
 }
 
 fn Suspect.ended(self, end: Int, level: Level) -> LoadChange {
