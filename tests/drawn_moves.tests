@@ -66,17 +66,25 @@ test "a process that has fallen behind its path doesn't chase an old target" (se
   var rng = random.new(seed), rig = drawn_rig(edit rng, each(1..=2))
   settings = rig.controller.settings
   move = rng.normal().sign() * usual_move(settings)
-  top_speed = spread(edit rng, 0.5, 2.0) * move.abs() * settings.response_speed
-  old_target = spread(edit rng, 200.0, 2000.0) * move
-  for _ in 0..response_samples(settings, spread(edit rng, 10.0, 50.0)) {
+  swiftness = spread(edit rng, 0.5, 2.0)
+  top_speed = swiftness * move.abs() * settings.response_speed
+  old_target = spread(edit rng, 200.0, 1e5) * move
+  duration = if rng.chance(0.5) {
+    spread(edit rng, 0.01, 10.0)
+  } else {
+    spread(edit rng, 10.0, 50.0)
+  }
+
+  for _ in 0..response_samples(settings, duration) {
     step_with_drag(edit rig, old_target, top_speed)
   }
 
   // Distances are in usual moves. The new target is behind the process, at it or ahead of it.
   here = rig.process.output() / move
   target = here + if rng.chance(0.3) { 0.0 } else { 40.0 * (rng.float() - 0.5) }
+  braking = 2.0 + 1.5 * swiftness * swiftness
   for _ in 0..response_samples(settings, 150.0) {
-    expect step_with_drag(edit rig, target * move, top_speed) / move < max(here, target) + 5.0
+    expect step_with_drag(edit rig, target * move, top_speed) / move < max(here, target) + braking
   }
 
   expect (rig.process.output() / move).is_near(target, 0.01)

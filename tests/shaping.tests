@@ -92,6 +92,13 @@ test "an oven that's heating flat out stops when its target is lowered" {
   expect rig.process.output().is_near(70.0, 1e-6)
 }
 
+test "an oven isn't run flat out by a target that's wrong for one sample" {
+  var rig = Rig.held_at(Settings { ..heater, max_command_rate: F64.infinity() }, 80.0)
+  rig.run(target: 80.0, samples: 1000)
+  rig.step(target: 65_535.0)
+  expect rig.run(target: 80.0, samples: 5000).all(temperature => temperature.is_near(80.0, 1.0))
+}
+
 test "a winch that drag has held back stops where it's told to" {
   var rig = Rig.held_at(winch, 0.0), target = 30.0
   for sample in 0..15_000 {
@@ -101,4 +108,15 @@ test "a winch that drag has held back stops where it's told to" {
   }
 
   expect rig.process.output().is_near(target, 1e-3)
+}
+
+test "a new target doesn't ease the brakes on a process that a load is carrying away" {
+  var rig = Rig(Settings { ..usual_settings(2), max_command_rate: 0.2 })
+  rig.process.load = 0.6
+  rig.run(target: 0.0, samples: 300)
+  var unchanged = copy rig
+  farthest =
+    unchanged.run(target: 0.0, samples: 3000).max_by(output => output) else panic("no samples")
+  target = 1.2 * rig.process.output()
+  expect rig.run(target, samples: 3000).all(output => output < 1.1 * farthest)
 }
