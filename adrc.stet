@@ -219,10 +219,7 @@ fn Controller.steer(edit self, target: F64) -> F64 {
   pace = @settings.pace(@settings.response_speed)
   spare = @actuator.spare(@disturbance())
   @profile.advance(target, pace, spare)
-
-  // A gap this wide between the process and its path takes all of the spare push to correct.
-  slack = spare.push / pace.powi(@order)
-  @profile.rejoin_if_overrun(@observer.estimate, target, slack)
+  @profile.rejoin_if_overrun(@observer.estimate, target, pace, spare)
 
   // The process is driven by the command as well as the disturbance, so both count as its push.
   var error = @observer.estimate.minus(@profile.path)

@@ -6,10 +6,6 @@ import ./feedback { Budget }
 // A path uses about this much of what the actuator can spare. The rest is for correcting errors.
 const budget_share = 0.5
 
-// A path that closes on its target at this share of its pace is under way. A long move gets to
-// about 0.4.
-const under_way_share = 0.02
-
 pub type Profile {
   // Where the process should be, how it should be moving, and the push that keeps it on the path.
   pub readonly path: Chain,
@@ -18,7 +14,7 @@ pub type Profile {
   // Friction can use up the spare push midway, and gives it back as the process slows.
   promised_push: F64 = 0.0,
 
-  // The sign of the way from the process to its target, when the path was last between them.
+  // The sign of the direction in which the path has been leading the process.
   heading: F64 = 0.0,
 }
 
@@ -28,19 +24,28 @@ pub fn Profile.start_at(edit self, reading: F64) { @path.terms[0] = reading }
 
 // A path can run far ahead of a process that's held back by its limits. If the target is then
 // brought nearer, the path would lead the process on past it, so it starts again from the process.
-// That isn't done if the process is the one that's ahead, since the path then serves to brake it.
-pub fn Profile.rejoin_if_overrun(edit self, process: Chain, target: F64, slack: F64) {
+pub fn Profile.rejoin_if_overrun(edit self, process: Chain, target: F64, pace: F64, spare: Budget) {
+  order = @path.order
   position = process.terms[0]
   overrun = distance_outside(@path.terms[0], min(position, target), max(position, target))
 
+  // A gap this wide between the process and its path takes all of the spare push to correct.
+  slack = spare.push / pace.powi(order)
+
+  // A process that's running away from its path needs the correction's brakes, which are stronger.
+  is_running_away = order > 1 and process.terms[1] * @heading < -slack * pace
+
   // A path that has overflowed is left for the controller to notice and report.
-  has_overrun = overrun.is_finite() and overrun * @heading > slack
-  if has_overrun {
+  if overrun.is_finite() and overrun * @heading > slack and not is_running_away {
     @path = process
-    @path.terms[@path.order] = 0.0
+    @path.terms[order] = 0.0
   }
 
-  if has_overrun or overrun.abs() <= slack { @heading = (target - position).sign() }
+  if (@path.terms[0] - position).abs() <= slack {
+    @heading = @path.terms[1].sign()
+  } else if overrun.abs() <= slack {
+    @heading = (target - position).sign()
+  }
 }
 
 // It's positive above the range, negative below it, and 0 inside it.
@@ -55,7 +60,9 @@ pub fn Profile.advance(edit self, target: F64, top_pace: F64, spare: Budget) {
   remaining.terms[0] -= target
 
   var pace = path_pace(remaining, top_pace, spare)
-  is_under_way = remaining.terms[1].abs() > under_way_share * pace * remaining.terms[0].abs()
+
+  // Until the path is too fast to stop in a time constant, a new load can still take the push back.
+  is_under_way = remaining.terms[1].abs() * top_pace.powi(order - 1) > spare.push
   @promised_push = if pace < top_pace and is_under_way {
     max(spare.push, @promised_push)
   } else {
