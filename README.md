@@ -2,7 +2,7 @@
 A disturbance canceling controller (active disturbance rejection control) for gimbals, winches, heaters and other things that you have no good model of. It treats all that's unknown as one hidden push, estimates that push at every sample, and subtracts it from the command. It also turns target changes into smooth paths, slows its observer when noise grows, and logs sudden load changes.
 
 ## Using it
-In your project, run `stet add PATH/TO/THIS/FOLDER control/adrc`. Then call `update` once in each sample period, and hold the command that it returns until the next. You can switch on at any reading.
+In your project, run `stet add PATH/TO/THIS/FOLDER control/adrc`. Then call `update` once in each sample period, and hold the command that it returns until the next. You can switch on at any reading, but wait until the sensor is ready, since the path starts from the first.
 
 ```stet
 import control/adrc { Controller, Settings }
@@ -38,8 +38,8 @@ It prints `80.0 °C, against -300 W` and `load changed at 5020`. demo/main.stet 
 | Setting | What to give it |
 |-|-|
 | `order` | The integrations between command and reading: 1 for power to temperature, 2 for torque to angle. It has to be from 1 to 6. |
-| `input_strength` | What a command of 1 adds to the reading's rate (order 1), acceleration (order 2) and so on. The sign has to be right. Get within a factor of 2 at orders 1 and 2, and within 25% at 3 and 4. Orders 5 and 6 need it almost exactly, and almost no noise. |
-| `sample_period` | Seconds between updates. |
+| `input_strength` | What a command of 1 adds to the reading's rate (order 1), acceleration (order 2) and so on. The sign has to be right. Get within a factor of 2 at orders 1 and 2, and within 25% at 3 and 4. Order 4 also needs little noise, above all under a rate limit. Orders 5 and 6 need the strength almost exactly, and almost no noise. |
+| `sample_period` | Seconds between updates. Keep it under `0.3 / response_speed`, or a rough strength can make the loop swing without end. |
 | `response_speed` | Radians per second. A small move takes about `(2 * order + 5) / response_speed` seconds, and a large one is slowed to fit the limits. |
 | `observer_speed`, `min_observer_speed` | The top and bottom of the observer's range. Try 8 and 2 times `response_speed`. If a lag in the sensor or actuator makes the loop ring, lower all three. |
 | `min_command`, `max_command` | The size limits. Keep them within what the actuator can really do, since the controller can't see a limit that it isn't told of. |
@@ -54,9 +54,9 @@ It prints `80.0 °C, against -300 W` and `load changed at 5020`. demo/main.stet 
 | `update(target, reading)` | The next command, or a `BadInput` failure for a number that's NaN, infinite or too large to compute with. It takes about 0.3 µs at order 2. |
 | `command()` | The latest command. Keep holding it if an update is refused. |
 | `disturbance()` | The estimated push, in the command's units. |
-| `shaped_target()` | How far the smooth path has got. |
+| `shaped_target()` | How far the smooth path has got. It jumps back to the process if you withdraw a target that the process was far behind. |
 | `noise()`, `observer_speed` | The readings' measured noise, and the speed that it allows. |
-| `load_changes()`, `take_load_changes()` | The log. Each entry has `start` and `end` samples, and the push `before` and `after`. It grows until you take it. |
+| `load_changes()`, `take_load_changes()` | The log. Each entry has `start` and `end` samples, and the push `before` and `after`. It grows until you take it. It can miss a change that comes during a move. |
 | `sample_count` | How many updates were accepted. They're numbered from 0. |
 | `has_started_over` | Whether an estimate has ever overflowed. That update holds its command, and the controller starts afresh from it, keeping its log. No input is known to do this. |
 
@@ -77,8 +77,10 @@ That the estimates are finite. If they aren't, the update holds its command and 
 ## What's only tested
 Most of these run on simulated machines whose units, tuning, loads and noise are drawn at random, with an observer 5 to 10 times as fast as the response.
 - **That a steady load is canceled,** at every order, with a strength as rough as the table above allows. Loads take up to 95% of the command's reach from the middle of its range, or 80% at orders 5 and 6. The rate limit may make that reach take up to `30 / response_speed` seconds. Canceling under noise is only tested at orders 1 and 2.
-- **Stability isn't proved, and orders 5 and 6 can still run away** under a heavier load and a tight rate limit. NOTES.md has the cases.
-- **Which changes get logged:** a step of 1.25 times the threshold or more is, once and promptly, and one under the threshold, a knock, a drift or a long move isn't. Nor is noise, at orders 1 to 3.
+- **Stability isn't proved, and orders 4 to 6 can still run away** under a heavier load and a tight rate limit. NOTES.md has the cases.
+- **That a long move stops at its target,** at every order, under a load of up to 90% of the reach that's there from switch-on, and that the controller wasn't told of. A load that lands during the move is only tested on one winch.
+- **That a withdrawn target isn't chased,** at orders 1 and 2, when limits or drag have held the process back.
+- **Which changes get logged:** on a process at rest, a step of 1.25 times the threshold or more is, once and promptly. One under the threshold, a knock, a drift or a long move isn't. Nor is noise, at orders 1 to 3. A step of 1.5 times the threshold is also logged just after a mild knock. **One that comes during a move, or soon after a large change, can be missed.**
 - **That hitting a limit doesn't move the estimate or get logged,** at orders 1 to 4. With a wrong `input_strength`, the estimate includes that error's share of the command, and the log allows for it.
 - **That noise is measured, and slows the observer** just enough to hold the jitter, at every order, and that the observer recovers.
 - At every order: that moving the sensor's zero changes nothing but the shaped target, apart from rounding, that other units change nothing, and that a perfect sensor shows no noise while `initial_command` holds the process still at its target.
