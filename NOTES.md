@@ -2,33 +2,29 @@
 ## Open questions
 The winch here is the one in tests/machines.tests, which has 600 N and logs changes of 60 N or more.
 - **Should a load change during a move always be logged?** While the command is swinging, in a move or after another change, a wrong strength could explain a real step. That step is then never logged, even afterward. The winch misses 100 N that drops off 0.6 to 1.8 s into a 10 m lift, and a 147 N crate that lands half a second into a 2 m descent. The alternatives are false entries when the strength is rough, or a setting for how well it's known.
-- **Should the controller count on push that it hasn't got?** It always plans on at least 5% of the command's range, or a machine that rests at a limit would never leave it. So the winch, holding 595 N, ends a 30 m descent 0.4 m too low, or 4.8 m if `initial_command` is 0. And rule 5 fails at order 4 with a load of 0.999 and a rate limit of 0.1, on the chain below. The alternative is a move that crawls, or never starts, at a limit.
-- **Should the first reading be trusted?** The path starts from it. One that's 2 m wrong moves the winch 1.2 m, where a later one moves it 0.02 m. The alternative is to hold the command for a few samples at switch-on.
-- **Should time pass during a refused update?** It doesn't, so a process that's moving seems to jump. After 25 refused readings in a 10 m lift, the winch's estimate is briefly 310 N wrong, and its observer is slowed for 2 s. The alternative is to predict across the gap, which rule 6 forbids.
-- **Rule 5 doesn't hold at orders 5 and 6 if a load first carries the process extremely far.** Take the tests' usual chain: a strength of 2^order, a period of 0.01, a response speed of 2, an observer of 4 to 15, and commands from -1 to 1. With a load of 0.99, it runs away at order 6 under a rate limit of 1, and at order 5 under one of 0.05. Once it's some 1e10 from its target, an F64's rounding of the reading is itself heavy noise, and no share of the limits that was tried helps. Should the top order be 4, or the rule promise less?
-- **May rate-limited runs above order 1 change their answers to keep rule 5?** An earlier ticket asked that its own fixes keep them. That's taken to be about that ticket alone, since a winch could otherwise swing without end. The price is a slower recovery under a tight rate limit: at order 2, up to about 1.7 times as long, and straying up to 1.4 times as far. `correction_step_share` in control/feedback.stet sets that, and 1 gives the old answers.
-- Rule 8's "held still" is taken to mean that `initial_command` balances the load, and the target is where the process is. One that's clamped while the command moves looks like a changing load, and a jump in the command can then slow a fast observer. The tests' winch, heater and gimbal log the clamp as a load, and aren't slowed. Should the rule cover that too?
 
 ## Rules that must always hold
 1. A command is never outside my size limits, and never moves faster than my rate limit.
 2. Hitting a limit is never mistaken for a disturbance.
 3. The observer's speed stays inside my range.
 4. Logged load changes never overlap, and each starts on a sample that really happened.
-5. A steady load that my actuator can hold is canceled, even if my input strength is only rough.
+5. A steady load is canceled, even if my input strength is only rough. That's for loads of up to 95% of the command's reach at orders 1 to 4, and 80% at orders 5 and 6.
 6. A reading or a target that's refused leaves the controller as it was.
 7. Moving my sensor's zero changes nothing but the shaped target, apart from rounding.
-8. A process that's held still, with a perfect sensor, never slows the observer.
+8. A process that's held still, with a perfect sensor, never slows the observer. That doesn't cover one that's clamped while the command moves.
 9. An update never stops my program, and its command is never NaN.
 
 ## Other rules that a user would notice
-- The process is assumed to be at rest at the first reading. The first command's rate is measured from `initial_command`, which has to be within the size limits.
-- A refused update gets no sample number, and no time passes for the controller.
+- The process is assumed to be at rest at the first reading, and that reading is trusted. One that's 2 m wrong moves the winch 1.2 m. The first command's rate is measured from `initial_command`, which has to be within the size limits.
+- A refused update gets no sample number, and no time passes for the controller. So a process that's moving seems to jump, which briefly upsets the estimate and can slow the observer.
 - A target or a reading is too large if it's over 1e100 times `input_strength * sample_period^order`.
 - A long move uses about half of the rate limit, and half of the command that's left once the load is held. At order 1, it may use the whole command.
+- A move always plans on at least 5% of the command's range, so it may overshoot under a load that leaves less. The winch, holding 595 N, ends a 30 m descent 0.4 m too low, or 4.8 m if `initial_command` is 0.
 - A load that arrives during a long move slows the rest of it. One that's heavy and late can still carry the process past its target, and far past it above order 2.
 - If the limits have held the process well behind its path, and the target is then brought back, the path starts again from the process. `shaped_target()` jumps there.
 - A target that keeps moving is followed with a lag, since the path is always ready to stop at it.
 - Above order 1, a tight rate limit also slows the recovery from a load, so that the command can keep up.
+- A process that's clamped while the command moves looks like a changing load. It can be logged as one, and can slow a fast observer.
 - Noise is whatever an observer at 3 times the top speed can't follow, averaged over about `20 / observer_speed` seconds. One wild reading slows the observer for a while. At order 1, so can a large step in the load, if `observer_speed * sample_period` is over 0.1.
 - The observer's settling time is about `(2 * order + 5)` divided by its present speed, and a little more if samples are far apart. No load change is logged from the first two settling times.
 - A load change starts at the sample where it was noticed, a little after it happened. It's logged one to four settling times later.

@@ -77,7 +77,7 @@ That the estimates are finite. If they aren't, the update holds its command and 
 ## What's only tested
 Most of these run on simulated machines whose units, tuning, loads and noise are drawn at random, with an observer 5 to 10 times as fast as the response.
 - **That a steady load is canceled,** at every order, with a strength as rough as the table above allows. Loads take up to 95% of the command's reach from the middle of its range, or 80% at orders 5 and 6. The rate limit may make that reach take up to `30 / response_speed` seconds. Canceling under noise is only tested at orders 1 and 2.
-- **Stability isn't proved, and orders 4 to 6 can still run away** under a heavier load and a tight rate limit. NOTES.md has the cases.
+- **Stability isn't proved, and orders 4 to 6 can still run away** under a heavier load and a tight rate limit: order 4 has at 99.9% of the reach, and orders 5 and 6 at 99%.
 - **That a long move stops at its target,** at every order, under a load of up to 90% of the reach that's there from switch-on, and that the controller wasn't told of. A load that lands during the move is only tested on one winch.
 - **That a withdrawn target isn't chased,** at orders 1 and 2, when limits or drag have held the process back.
 - **Which changes get logged:** on a process at rest, a step of 1.25 times the threshold or more is, once and promptly. One under the threshold, a knock, a drift or a long move isn't. Nor is noise, at orders 1 to 3. A step of 1.5 times the threshold is also logged just after a mild knock. **One that comes during a move, or soon after a large change, can be missed.**
