@@ -7,7 +7,7 @@ import ./rig { Rig }
 
 // A machine with a rough strength, and perhaps a rate limit, that's holding its load at 0. Its
 // samples are far apart, since these runs are long.
-fn drawn_rig(edit rng: Rng, order: Int) -> Rig {
+pub fn drawn_rig(edit rng: Rng, order: Int) -> Rig {
   var settings = drawn_machine(edit rng, order)
   settings.sample_period = spread(edit rng, 0.03, 0.05) / settings.response_speed
   if rng.chance(0.5) {
@@ -21,7 +21,7 @@ fn drawn_rig(edit rng: Rng, order: Int) -> Rig {
 }
 
 // The samples in this many of the response's time constants.
-fn response_samples(settings: Settings, time_constants: F64) -> Int {
+pub fn response_samples(settings: Settings, time_constants: F64) -> Int {
   samples_in(settings, time_constants, settings.response_speed)
 }
 

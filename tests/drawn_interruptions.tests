@@ -1,0 +1,77 @@
+// Where a move stops when it has interrupted another, on machines of any units and tuning.
+
+import random { Rng }
+import ./drawn_moves { drawn_rig, response_samples }
+import ./machines { range_of, samples_in, spread, usual_move }
+import ./rig { Rig }
+
+// A machine that's somewhere in a move this many usual moves long, or just past its end. It has
+// usually met a heavy load on the way, and has had time to find it.
+fn rig_in_move(edit rng: Rng, order: Int, length: F64) -> Rig {
+  var rig = drawn_rig(edit rng, order)
+  settings = rig.controller.settings
+  reach = range_of(settings) / 2.0
+  target = rng.normal().sign() * length * usual_move(settings)
+  duration = 2.0 * length.pow(1.0 / F64(order))
+  rig.process.load += (rng.float() - 0.5) * reach
+  rig.run(target, response_samples(settings, rng.float() * duration))
+  if rng.chance(0.8) {
+    weight = min(0.5 + 0.6 * rng.float(), 0.9)
+    rig.process.load = weight * rng.normal().sign() * reach - settings.initial_command
+  }
+
+  rig.run(target, samples_in(settings, F64(4 * order + 10), settings.observer_speed))
+  if rng.chance(0.7) {
+    rig.run(target, response_samples(settings, rng.float() * duration))
+  }
+
+  rig
+}
+
+// How far up (1) or down (-1) the process would get, if it braked from now on with half of the push
+// and the rate that it really has. The controller has no part in this.
+fn stopping_point(rig: Rig, way: F64) -> F64 {
+  settings = rig.controller.settings
+  var process = copy rig.process, command = rig.controller.command()
+  limit = if way * process.gain > 0.0 { settings.min_command } else { settings.max_command }
+  braking = (limit - process.load) / 2.0
+  step = settings.max_command_rate * settings.sample_period / 2.0
+  var farthest = way * process.output()
+  while command != braking or process.state[1..].any(rate => way * rate > 0.0) {
+    command = braking.clamp(command - step, command + step)
+    process.run(command)
+    farthest = max(farthest, way * process.output())
+  }
+
+  way * farthest
+}
+
+test "a move stops at any target that its actuator can stop at, whatever it interrupts" (
+  seed: u32,
+) {
+  set_time_limit(120s)
+  order = each(1..=6)
+  var rng = random.new(seed)
+  span = spread(edit rng, 5.0, 20.0)
+  var rig = rig_in_move(edit rng, order, length: span.powi(order))
+  settings = rig.controller.settings
+  move = usual_move(settings)
+
+  // The new target is behind the process or ahead of it.
+  way = rng.normal().sign()
+  gap = max(spread(edit rng, 0.01, 2.0) * span.powi(order), 1.0) * move
+  target = stopping_point(rig, way) + way * gap
+
+  // The estimate trails a rough strength, which can cost a little of a usual move.
+  var longest = 0.0, calm = 0
+  stay = response_samples(settings, 2.0 * span)
+  for _ in 0..response_samples(settings, 1000.0 * F64(order)) {
+    left = way * (target - rig.step(target))
+    longest = max(longest, left)
+    expect left > -0.01 * longest - 0.2 * move
+    calm = if left.abs() < 1e-4 * longest { calm + 1 } else { 0 }
+    if calm == stay { break }
+  }
+
+  expect calm == stay
+}
