@@ -2,6 +2,7 @@
 ## Open questions
 The winch here is the one in tests/machines.tests, which has 600 N and logs changes of 60 N or more.
 - **Should a load change during a move always be logged?** While the command is swinging, in a move or after another change, a wrong strength could explain a real step. That step is then never logged, even afterward. The winch misses 100 N that drops off 0.6 to 1.8 s into a 10 m lift, and a 147 N crate that lands half a second into a 2 m descent. The alternatives are false entries when the strength is rough, or a setting for how well it's known.
+- **Above order 3, is a late stop worth the swing back?** Rule 10 is kept even when it takes nearly all of the brakes, and that flings the process back the way that it came. About 1 in 20 drawn interruptions strayed over 2.5 times as far as they did when they could overshoot at order 4, and over 7 times at order 6. The worst strayed thousands of times as far at order 4, and millions at order 6. The alternative is to pass a target that's only just within reach, by lowering `most` in control/approach.stet.
 
 ## Rules that must always hold
 1. A command is never outside my size limits, and never moves faster than my rate limit.
@@ -13,6 +14,7 @@ The winch here is the one in tests/machines.tests, which has 600 N and logs chan
 7. Moving my sensor's zero changes nothing but the shaped target, apart from rounding.
 8. A process that's held still, with a perfect sensor, never slows the observer. That doesn't cover one that's clamped while the command moves.
 9. An update never stops my program, and its command is never NaN.
+10. A move to a target that I set after the load was found stops at that target, if the actuator can stop it there.
 
 ## Other rules that a user would notice
 - The process is assumed to be at rest at the first reading, and that reading is trusted. One that's 2 m wrong moves the winch 1.2 m. The first command's rate is measured from `initial_command`, which has to be within the size limits.
@@ -20,9 +22,12 @@ The winch here is the one in tests/machines.tests, which has 600 N and logs chan
 - A target or a reading is too large if it's over 1e100 times `input_strength * sample_period^order`.
 - A long move uses about half of the rate limit, and half of the command that's left once the load is held. At order 1, it may use the whole command.
 - A move always plans on at least 5% of the command's range, so it may overshoot under a load that leaves less. The winch, holding 595 N, ends a 30 m descent 0.4 m too low, or 4.8 m if `initial_command` is 0.
-- A load that arrives during a long move slows the rest of it. One that's heavy and late can still carry the process past its target, and far past it above order 2.
+- A load that arrives during a long move slows the rest of it. One that's heavy and late, and comes after the target was set, can still carry the process past it, and far past it above order 2.
+- If a new target interrupts a move, and the process is in danger of passing it, the process is steered straight there. The command may then jump, and use all of its range and rate to brake. `shaped_target()` follows the process meanwhile.
+- A process that's too fast and too near to stop passes its new target, and then comes back to it. At orders 1 and 2, it brakes as hard as it can up to the target.
+- A new target that's very near can be passed by up to about `0.2 * input_strength * reach / response_speed^order`, where the reach is half of the command's range. That's mostly with a weak input, which the estimate trails.
 - If the limits have held the process well behind its path, and the target is then brought back, the path starts again from the process. `shaped_target()` jumps there.
-- A target that keeps moving is followed with a lag, since the path is always ready to stop at it.
+- A target that keeps moving is followed with a lag, since the path is always ready to stop at it. The process isn't braked hard for a target that changed within `1 / response_speed` seconds of the last change, until it has held still for that long.
 - Above order 1, a tight rate limit also slows the recovery from a load, so that the command can keep up.
 - A process that's clamped while the command moves looks like a changing load. It can be logged as one, and can slow a fast observer.
 - Noise is whatever an observer at 3 times the top speed can't follow, averaged over about `20 / observer_speed` seconds. One wild reading slows the observer for a while. At order 1, so can a large step in the load, if `observer_speed * sample_period` is over 0.1.

@@ -7,6 +7,7 @@ pub module
 must only panic explicitly
 
 import ./control/actuator { Actuator }
+import ./control/approach { Approach }
 import ./control/chain { Order, next_sample }
 import ./control/feedback
 import ./control/load_watch { LoadWatch, Observation, are_apart }
@@ -42,6 +43,7 @@ pub type Controller {
   gauge: NoiseGauge,
   observer: Observer,
   profile: Profile,
+  approach: Approach,
   loads: LoadWatch,
 }
   claim @order == @settings.order
@@ -79,6 +81,7 @@ pub fn Controller.new(settings: Settings) -> Controller fails BadSetting {
     gauge: NoiseGauge(order, disturbance, top_speed),
     observer: Observer(order, disturbance),
     profile: Profile(order),
+    approach: Approach(),
     loads: LoadWatch(order, disturbance, threshold),
   }
 }
@@ -177,6 +180,7 @@ fn Controller.start_at(edit self, reading: F64) {
   @gauge.start_at(reading)
   @observer.start_at(reading)
   @profile.start_at(reading)
+  @approach.start_at(reading)
 }
 
 // Forgets every estimate, as if it had just been switched on with its present command.
@@ -185,6 +189,7 @@ fn Controller.start_over(edit self, reading: F64) {
   @gauge = NoiseGauge(@order, disturbance, @settings.observer_speed * @settings.sample_period)
   @observer = Observer(@order, disturbance)
   @profile = Profile(@order)
+  @approach = Approach()
   @loads.start_over(disturbance)
   @start_at(reading)
   @has_started_over = true
@@ -218,6 +223,14 @@ fn Controller.speed_in_noise(self) -> F64 {
 fn Controller.steer(edit self, target: F64) -> F64 {
   pace = @settings.pace(@settings.response_speed)
   spare = @actuator.spare(@disturbance())
+
+  // The path keeps up with a process that's steered directly, so that it can take over again.
+  if @approach.steer(@observer.estimate, target, pace, @actuator) is some(push) {
+    @profile.rejoin(@observer.estimate, min(max(push, -spare.push), spare.push))
+    return push - @disturbance()
+  }
+
+  if @approach.is_interruption { @profile.note_interruption() }
   @profile.advance(target, pace, spare)
   @profile.rejoin_if_overrun(@observer.estimate, target, pace, spare)
 

@@ -25,8 +25,13 @@ pub fn Actuator.new(low: F64, high: F64, max_step: F64, command: F64) -> Actuato
 
 // What's left, in both directions, for moving the process once a disturbance has been canceled.
 pub fn Actuator.spare(self, disturbance: F64) -> Budget {
-  room = min(@high + disturbance, -disturbance - @low)
-  Budget { push: max(room, least_spare_share * (@high - @low)), step: @max_step }
+  Budget { push: min(@room(1.0, disturbance), @room(-1.0, disturbance)), step: @max_step }
+}
+
+// The push that's left in just one direction, which is up if `way` is positive.
+pub fn Actuator.room(self, way: F64, disturbance: F64) -> F64 {
+  room = if way > 0.0 { @high + disturbance } else { -disturbance - @low }
+  max(room, least_spare_share * (@high - @low))
 }
 
 // Brings the command as close to the wanted one as the limits allow in one sample.

@@ -12,8 +12,11 @@ const correction_step_share = 0.25
 
 // Returns the push that removes an error in position and motion, without ringing.
 pub fn correction(error: Chain, top_pace: F64, budget: Budget) -> F64 {
-  pace = affordable_pace(error, top_pace, budget, correction_step_share)
-  critically_damped(error.terms[..error.order], pace)
+  critically_damped(error.terms[..error.order], correction_pace(error, top_pace, budget))
+}
+
+pub fn correction_pace(error: Chain, top_pace: F64, budget: Budget) -> F64 {
+  affordable_pace(error, top_pace, budget, correction_step_share)
 }
 
 // Returns the fastest pace at which no term of an error asks for more than the budget. At a fixed

@@ -22,6 +22,18 @@ pub fn Profile.new(order: Order) -> Profile { Profile { path: Chain(order) } }
 
 pub fn Profile.start_at(edit self, reading: F64) { @path.terms[0] = reading }
 
+// Puts the path where the process is, and has it go on from there with this push.
+pub fn Profile.rejoin(edit self, process: Chain, push: F64) {
+  @path = process
+  @path.terms[process.order] = push
+}
+
+// Above order 2, stopping takes a push in each direction in turn. A path that has been interrupted
+// can't count on a promise for both, since a new load may have taken one of them for good.
+pub fn Profile.note_interruption(edit self) {
+  if @path.order > 2 { @promised_push = 0.0 }
+}
+
 // A path can run far ahead of a process that's held back by its limits. If the target is then
 // brought nearer, the path would lead the process on past it, so it starts again from the process.
 pub fn Profile.rejoin_if_overrun(edit self, process: Chain, target: F64, pace: F64, spare: Budget) {
@@ -37,8 +49,7 @@ pub fn Profile.rejoin_if_overrun(edit self, process: Chain, target: F64, pace: F
 
   // A path that has overflowed is left for the controller to notice and report.
   if overrun.is_finite() and overrun * @heading > slack and not is_running_away {
-    @path = process
-    @path.terms[order] = 0.0
+    @rejoin(process, push: 0.0)
   }
 
   if (@path.terms[0] - position).abs() <= slack {
