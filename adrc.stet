@@ -58,6 +58,7 @@ pub fn Controller.new(settings: Settings) -> Controller fails BadSetting {
     identical(result.settings, settings) and result.sample_count == 0
   }
 
+  claim if succeeds { 1.0 <= settings.strength_tolerance <= 10.0 }
   claim if succeeds { result.command() == settings.initial_command }
   claim if succeeds {
     result.load_changes().is_empty() and not result.has_started_over

@@ -39,6 +39,10 @@ pub data Settings {
 
   // The smallest load change that's logged, as a share of the command's range.
   load_change_share: F64 = 0.1,
+
+  // The factor by which the real strength may be larger or smaller than input_strength. It can be
+  // from 1 to 10, and only decides which load changes are logged.
+  strength_tolerance: F64 = 2.0,
 }
 
 pub table BadSetting | message: Str {
@@ -53,6 +57,7 @@ pub table BadSetting | message: Str {
   initial_command    | "initial_command must be from min_command to max_command"
   jitter_share       | "jitter_share must be finite and above 0"
   load_change_share  | "load_change_share must be finite and above 0"
+  strength_tolerance | "strength_tolerance must be from 1 to 10"
   out_of_scale       | "a speed or input_strength is too extreme for this order and sample_period"
 }
 
@@ -78,6 +83,7 @@ internal fn Settings.check(self) fails BadSetting {
   if not (@min_command <= @initial_command <= @max_command) { fail :initial_command }
   if not is_positive(@jitter_share) { fail :jitter_share }
   if not is_positive(@load_change_share) { fail :load_change_share }
+  if not (1.0 <= @strength_tolerance <= 10.0) { fail :strength_tolerance }
 
   slowest = min(@response_speed, @min_observer_speed)
   smallest_gain = @pace(slowest).powi(@order + 1)

@@ -47,6 +47,13 @@ test "an initial command outside the limits is refused" {
   expect Controller(Settings { ..good, initial_command: bad }) fails :initial_command
 }
 
+test "a strength tolerance has to be from 1 to 10" {
+  expect Controller(Settings { ..good, strength_tolerance: each(1.0, 10.0) }) succeeds
+  bad = each(0.99, 10.01, 0.0, -2.0, F64.infinity(), F64.nan())
+  expect Controller(Settings { ..good, strength_tolerance: bad }) fails :strength_tolerance
+  expect "{adrc.BadSetting.strength_tolerance}" == "strength_tolerance must be from 1 to 10"
+}
+
 test "settings whose gains would overflow or vanish are refused" {
   expect Controller(Settings { ..good, sample_period: 1e-200 }) fails :out_of_scale
   expect Controller(Settings { ..good, input_strength: 1e300 }) fails :out_of_scale
