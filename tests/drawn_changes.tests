@@ -1,7 +1,7 @@
 // Which changes get logged, on machines of any order, units and tuning. The times and sizes here
 // are those in NOTES.md.
 
-import adrc { Settings }
+import adrc { Controller, Settings }
 import random { Rng }
 import ./machines {
   drawn_machine, drawn_strength_ratio, noise_that_slows_to, range_of, samples_in, spread,
@@ -231,4 +231,74 @@ test "noise isn't logged, from the start or in a burst, but a step under it is" 
   changes = rig.controller.load_changes()
   expect changes.size == 1
   expect (changes[0].start - happened).abs() <= 2 * slow_settling
+}
+
+// A machine whose real strength is within this tolerance, and usually at one end of it.
+fn rig_within(edit rng: Rng, order: Int, tolerance: F64) -> Rig {
+  ratio =
+    tolerance.pow(if rng.chance(0.7) { either_way(edit rng) } else { 2.0 * rng.float() - 1.0 })
+  var rig = drawn_rig(edit rng, order, ratio)
+  rig.controller = Controller(Settings { ..rig.controller.settings, strength_tolerance: tolerance })
+  rig
+}
+
+fn far_target(edit rng: Rng, settings: Settings) -> F64 {
+  rng.normal() * spread(edit rng, 1.0, 100.0) * usual_move(settings)
+}
+
+test "a step during a move is logged, if no strength in the tolerance explains it" (seed: u32) {
+  order = each(1..=6)
+  var rng = random.new(seed)
+  tolerance = if order > 4 or rng.chance(0.2) { 1.0 } else { spread(edit rng, 1.0, 1.08) }
+  var rig = rig_within(edit rng, order, tolerance)
+  settings = rig.controller.settings
+  wait(edit rig, 2.1)
+  target = far_target(edit rng, settings)
+  rig.run(target, samples_in(settings, 8.0 * rng.float(), settings.response_speed))
+
+  // Two strengths in the tolerance disagree by at most this share of a change in the whole push,
+  // which is at most the step plus the command's range.
+  doubt = tolerance * tolerance - 1.0
+  least = (1.25 * threshold(settings) + doubt * range_of(settings)) / (1.0 - doubt)
+  happened = rig.controller.sample_count
+  step = either_way(edit rng) * spread(edit rng, least, 0.4 * range_of(settings))
+  rig.process.load += step
+  rig.run(target, 10 * top_settling(settings))
+
+  changes = rig.controller.load_changes()
+  expect changes.size == 1
+  expect 0 < changes[0].start - happened <= top_settling(settings) / 2
+  expect (changes[0].after - changes[0].before) / step > 0.0
+}
+
+test "no move or limit is logged while the strength is within any tolerance" (seed: u32) {
+  order = each(1..=6)
+  var rng = random.new(seed)
+  tolerance = if rng.chance(0.2) { 1.0 } else { 1.0 + spread(edit rng, 0.01, 9.0) }
+  var rig = rig_within(edit rng, order, tolerance)
+  settings = rig.controller.settings
+  wait(edit rig, 2.1)
+  for _ in 0..4 {
+    duration = spread(edit rng, 1.0, 10.0)
+    rig.run(far_target(edit rng, settings), samples_in(settings, duration, settings.response_speed))
+  }
+
+  expect rig.controller.load_changes() == []
+}
+
+test "the tolerance changes no command and no estimate" (seed: u32) {
+  var rng = random.new(seed), rig = drawn_rig(edit rng, each(1..=6)), target = 0.0
+  settings = rig.controller.settings
+  var other = Controller(Settings { ..settings, strength_tolerance: spread(edit rng, 1.0, 10.0) })
+  for _ in 0..1000 {
+    if rng.chance(0.005) { target = far_target(edit rng, settings) }
+    if rng.chance(0.005) { rig.process.load += (rng.float() - 0.5) * range_of(settings) }
+    reading = rig.process.output()
+    rig.process.run(rig.controller.update(target, reading))
+    expect other.update(target, reading) == rig.controller.command()
+    expect other.disturbance() == rig.controller.disturbance()
+    expect other.shaped_target() == rig.controller.shaped_target()
+    expect other.noise() == rig.controller.noise()
+    expect other.observer_speed == rig.controller.observer_speed
+  }
 }
