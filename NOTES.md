@@ -1,7 +1,5 @@
 # Notes
 ## Open questions
-The winch here is the one in tests/machines.tests, which has 600 N and logs changes of 60 N or more.
-- **Should a load change during a move always be logged?** While the command is swinging, in a move or after another change, a wrong strength could explain a real step. That step is then never logged, even afterward. The winch misses 100 N that drops off 0.6 to 1.8 s into a 10 m lift, and a 147 N crate that lands half a second into a 2 m descent. The alternatives are false entries when the strength is rough, or a setting for how well it's known.
 - **Above order 3, is a late stop worth the swing back?** Rule 10 is kept even when it takes nearly all of the brakes, and that flings the process back the way that it came. About 1 in 20 drawn interruptions strayed over 2.5 times as far as they did when they could overshoot at order 4, and over 7 times at order 6. The worst strayed thousands of times as far at order 4, and millions at order 6. The alternative is to pass a target that's only just within reach, by lowering `most` in control/approach.stet.
 
 ## Rules that must always hold
@@ -15,8 +13,11 @@ The winch here is the one in tests/machines.tests, which has 600 N and logs chan
 8. A process that's held still, with a perfect sensor, never slows the observer. That doesn't cover one that's clamped while the command moves.
 9. An update never stops my program, and its command is never NaN.
 10. A move to a target that I set after the load was found stops at that target, if the actuator can stop it there.
+11. While my real strength is within my `strength_tolerance`, neither a move nor hitting a limit is logged as a load change.
+12. The tolerance never changes a command or an estimate.
 
 ## Other rules that a user would notice
+The winch here is the one in tests/machines.tests, which has 600 N and logs changes of 60 N or more.
 - The process is assumed to be at rest at the first reading, and that reading is trusted. One that's 2 m wrong moves the winch 1.2 m. The first command's rate is measured from `initial_command`, which has to be within the size limits.
 - A refused update gets no sample number, and no time passes for the controller. So a process that's moving seems to jump, which briefly upsets the estimate and can slow the observer.
 - A target or a reading is too large if it's over 1e100 times `input_strength * sample_period^order`.
@@ -34,5 +35,5 @@ The winch here is the one in tests/machines.tests, which has 600 N and logs chan
 - The observer's settling time is about `(2 * order + 5)` divided by its present speed, and a little more if samples are far apart. No load change is logged from the first two settling times.
 - A load change starts at the sample where it was noticed, a little after it happened. It's logged one to four settling times later.
 - Changes within one settling time count as one. So do later ones, for up to four settling times, if the load may still be moving, and the entry then starts at the first. A knock that's over within one isn't logged, and nor is a slow drift.
-- A change isn't logged if an input strength that's wrong by a factor of 2 could explain it, or if it's under 8 times the noise in the estimate. One that's close to the threshold can go either way, and heavy noise or a very coarse sensor can cause false entries.
+- A change isn't logged if a strength within `strength_tolerance` could explain it for those four settling times, or if it's under 8 times the noise in the estimate. One that's close to the threshold can go either way, and heavy noise or a very coarse sensor can cause false entries.
 - Friction and springs are part of the hidden push, so a quick change in them is logged like any other.

@@ -47,6 +47,7 @@ It prints `80.0 °C, against -300 W` and `load changed at 5020`. demo/main.stet 
 | `initial_command` | The command that's holding the process when you take over. It's 0 by default. |
 | `jitter_share` | How much noise may shake the estimated push before the observer slows, as a share of the command's range. It's 0.01 by default. |
 | `load_change_share` | The smallest load change to log, as a share of the command's range. It's 0.1 by default. |
+| `strength_tolerance` | The factor by which the real strength may be larger or smaller than `input_strength`, from 1 to 10. It's 2 by default, and only affects the log. See below. |
 
 | On a Controller | What it gives |
 |-|-|
@@ -56,9 +57,16 @@ It prints `80.0 °C, against -300 W` and `load changed at 5020`. demo/main.stet 
 | `disturbance()` | The estimated push, in the command's units. |
 | `shaped_target()` | How far the smooth path has got. It jumps back to the process if you withdraw a target that the process was far behind, and follows the process while that's being kept from passing a new target. |
 | `noise()`, `observer_speed` | The readings' measured noise, and the speed that it allows. |
-| `load_changes()`, `take_load_changes()` | The log. Each entry has `start` and `end` samples, and the push `before` and `after`. It grows until you take it. It can miss a change that comes during a move. |
+| `load_changes()`, `take_load_changes()` | The log. Each entry has `start` and `end` samples, and the push `before` and `after`. It grows until you take it. It can miss a change that a wrong strength could explain. |
 | `sample_count` | How many updates were accepted. They're numbered from 0. |
 | `has_started_over` | Whether an estimate has ever overflowed. That update holds its command, and the controller starts afresh from it, keeping its log. No input is known to do this. |
+
+### Choosing `strength_tolerance`
+While the command is swinging, a wrong strength looks just like a load change, so the log leaves out whatever a strength within the tolerance could explain. Give the smallest factor that you're sure of, over every load that the machine carries. If the real strength could be from `low` to `high`, that's the larger of `high / input_strength` and `input_strength / low`. A strength that's known to 10% either way needs about 1.1, or 1.12 to cover 0.9 times.
+- **Too small a tolerance can cause false entries,** since a move or a limit is then logged as a load change. Remember that a heavier payload usually weakens the input.
+- **A change during a move, or soon after a large change, can still be missed for good.** Up to about `tolerance^2 - 1` times the change in the whole push (the command plus the load) can be put down to the strength, and what's left has to reach the threshold. A 600 N winch with a threshold of 60 N logs 100 N that drops off in a lift at 1.1, and misses it at 2.
+- **Above 2, even a change at rest can be missed,** if it's still in doubt when the log stops waiting. At 10, that winch logs a step of 100 N and misses one of 75 N, and a slow heater can miss one of 1.7 times its threshold.
+- Whatever the tolerance, the log leaves out a change that's under the threshold, slow, brief, buried in noise or too soon after switch-on.
 
 ## What's proved
 For any settings, targets and readings, in real floating-point arithmetic:
@@ -81,7 +89,9 @@ Most of these run on simulated machines whose units, tuning, loads and noise are
 - **That a long move stops at its target,** at every order, under a load of up to 90% of the reach that's there from switch-on, and that the controller wasn't told of. A load that lands after the target was set is only tested on one winch.
 - **That a move to a new target stops there, whatever move it interrupts,** at every order, after a load of up to 90% of the reach has landed and been found. The target is one that half of the real brakes could stop at, and may be passed by 1% of the move, or by a little more if the move is small. A stop that takes nearly all of the brakes, and one that's too late, are only tested on one winch. **Above order 3, a late stop can fling the process very far back.**
 - **That a withdrawn target isn't chased,** at orders 1 and 2, when limits or drag have held the process back.
-- **Which changes get logged:** on a process at rest, a step of 1.25 times the threshold or more is, once and promptly. One under the threshold, a knock, a drift or a long move isn't. Nor is noise, at orders 1 to 3. A step of 1.5 times the threshold is also logged just after a mild knock. **One that comes during a move, or soon after a large change, can be missed.**
+- **Which changes get logged:** at the default tolerance, on a process at rest, a step of 1.25 times the threshold or more is, once and promptly. One under the threshold, a knock, a drift or a long move isn't. Nor is noise, at orders 1 to 3. A step of 1.5 times the threshold is also logged just after a mild knock.
+- **That a step during a move is logged** if it's too large for the tolerance to explain, at tolerances of up to 1.08 (or 1 at orders 5 and 6), and at 1.1 on a winch and a gimbal. **That no move or limit is logged** while the strength is within any tolerance, at every order.
+- **That the tolerance changes no command and no estimate.**
 - **That hitting a limit doesn't move the estimate or get logged,** at orders 1 to 4. With a wrong `input_strength`, the estimate includes that error's share of the command, and the log allows for it.
 - **That noise is measured, and slows the observer** just enough to hold the jitter, at every order, and that the observer recovers.
 - At every order: that moving the sensor's zero changes nothing but the shaped target, apart from rounding, that other units change nothing, and that a perfect sensor shows no noise while `initial_command` holds the process still at its target.

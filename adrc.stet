@@ -83,7 +83,7 @@ pub fn Controller.new(settings: Settings) -> Controller fails BadSetting {
     observer: Observer(order, disturbance),
     profile: Profile(order),
     approach: Approach(),
-    loads: LoadWatch(order, disturbance, threshold),
+    loads: LoadWatch(order, disturbance, threshold, settings.strength_tolerance),
   }
 }
 

@@ -7,9 +7,6 @@
 import ./chain { Order, next_sample }
 import ./observer { Gains, Observer }
 
-// The input's real strength may be this many times larger or smaller than the user's guess.
-const strength_error = 2.0
-
 // A change is suspected once this share of the threshold has shown.
 const onset_share = 0.25
 
@@ -42,6 +39,9 @@ pub type LoadWatch {
   pub readonly sample_count: Int = 0,
   order: Order,
   threshold: F64,
+
+  // The input's real strength may be this many times larger or smaller than the user's guess.
+  tolerance: F64,
   phase: Phase,
   history: History,
 
@@ -66,10 +66,11 @@ pub spec fn are_apart(changes: [LoadChange]) -> Bool {
   }
 }
 
-pub fn LoadWatch.new(order: Order, disturbance: F64, threshold: F64) -> LoadWatch {
+pub fn LoadWatch.new(order: Order, disturbance: F64, threshold: F64, tolerance: F64) -> LoadWatch {
   LoadWatch {
     order,
     threshold,
+    tolerance,
     phase: :starting(2.0 * settling_time(order)),
     history: History(Level { disturbance, command: -disturbance }),
     echo: Observer(order, disturbance),
@@ -78,7 +79,7 @@ pub fn LoadWatch.new(order: Order, disturbance: F64, threshold: F64) -> LoadWatc
 
 // Forgets all but the log and the count of samples.
 pub fn LoadWatch.start_over(edit self, disturbance: F64) {
-  fresh = LoadWatch(@order, disturbance, @threshold)
+  fresh = LoadWatch(@order, disturbance, @threshold, @tolerance)
   @phase = fresh.phase
   @history = fresh.history
   @echo = fresh.echo
@@ -100,7 +101,7 @@ pub fn LoadWatch.watch(edit self, gains: Gains, seen: Observation) {
     }
     :steady => {
       onset = max(onset_share * @threshold, noise_margin * seen.jitter)
-      if load_shift(@history.recent, level).least >= onset {
+      if load_shift(@history.recent, level, @tolerance).least >= onset {
         @phase = :settling(Suspect {
           start: sample,
           before: @history.earlier,
@@ -112,7 +113,7 @@ pub fn LoadWatch.watch(edit self, gains: Gains, seen: Observation) {
       @history.follow(level, seen.pace / F64(@order + 1))
     }
     :settling(suspect) => {
-      match suspect.verdict(level, @order, @threshold) {
+      match suspect.verdict(level, @order, @threshold, @tolerance) {
         :too_early => {
           @phase = :settling(suspect.aged(seen, level))
           return
@@ -131,18 +132,18 @@ pub fn LoadWatch.take_changes(edit self) -> List<LoadChange> { replace(edit @cha
 
 type Verdict = too_early | changed | unchanged
 
-fn Suspect.verdict(self, level: Level, order: Order, threshold: F64) -> Verdict {
+fn Suspect.verdict(self, level: Level, order: Order, threshold: F64, tolerance: F64) -> Verdict {
   if @age < settling_time(order) { return :too_early }
   needed = max(threshold, 2.0 * noise_margin * @jitter)
-  shift = load_shift(@before, level)
+  shift = load_shift(@before, level, tolerance)
   is_changed = shift.least >= needed
 
   // A verdict in the middle of a later step would cut it in two, and each part could be too small
   // to log. So it waits while the load may be moving fast enough to make a change in a settling
   // time. A sure change doesn't wait for motion that the command could explain, or it would often
   // merge with the next. If the command is still, the two speeds are the same.
-  motion = load_shift(@lately, level)
-  speed = if is_changed { strength_error * strength_error * motion.least } else { motion.most }
+  motion = load_shift(@lately, level, tolerance)
+  speed = if is_changed { tolerance * tolerance * motion.least } else { motion.most }
   is_moving = speed * settling_time(order) >= needed
 
   // The doubt shrinks as the command comes to balance the load, so it's worth waiting a while.
@@ -181,11 +182,11 @@ data Shift { least: F64, most: F64 }
 // How far the load can have moved between two levels. A wrong strength makes part of every
 // command show up in the disturbance, and that part mustn't be logged. If the input is really r
 // times as strong as was guessed, then disturbance + command = r * (load + command).
-fn load_shift(from: Level, to: Level) -> Shift {
+fn load_shift(from: Level, to: Level, tolerance: F64) -> Shift {
   command = to.command - from.command
   net = to.disturbance - from.disturbance + command
-  if_strong = net / strength_error - command
-  if_weak = net * strength_error - command
+  if_strong = net / tolerance - command
+  if_weak = net * tolerance - command
   may_be_zero = (if_strong > 0.0) != (if_weak > 0.0)
   Shift {
     least: if may_be_zero { 0.0 } else { min(if_strong.abs(), if_weak.abs()) },

@@ -1,12 +1,12 @@
 // These feed the watch its estimates directly, to try each of its rules right at the edge. The
-// command stays at 0, so a wrong strength could explain half of any change.
+// command stays at 0, so at the usual tolerance a wrong strength could explain half of any change.
 
 const pace = 0.1
 const settling_samples = 70
 
 // A watch with a threshold of 1, that has finished starting.
-fn steady_watch() -> LoadWatch {
-  var watch = LoadWatch(order: 1, disturbance: 0.0, threshold: 1.0)
+fn steady_watch(tolerance: F64 = 2.0) -> LoadWatch {
+  var watch = LoadWatch(order: 1, disturbance: 0.0, threshold: 1.0, tolerance)
   watch.feed(0.0, samples: 200)
   watch
 }
@@ -18,10 +18,11 @@ fn LoadWatch.feed(edit self, disturbance: F64, samples: Int, jitter: F64 = 0.0) 
 }
 
 test "a change is only logged if it's over the threshold whatever the strength" {
-  var watch = steady_watch()
-  size = each(1.99, 2.01)
+  tolerance = each(1.0, 1.1, 2.0, 10.0)
+  var watch = steady_watch(tolerance)
+  size = tolerance + each(-0.01, 0.01)
   watch.feed(each(size, -size), samples: 500)
-  expect watch.changes.map(change => change.start) == if size > 2.0 { [200] } else { [] }
+  expect watch.changes.map(change => change.start) == if size > tolerance { [200] } else { [] }
 }
 
 test "a change has to be 8 times the most jitter that there was while it settled" {
