@@ -19,6 +19,10 @@ const gentle_share = 0.125
 // Braking this many times as hard as a steady stop would leaves room for lag and a weak input.
 const braking_margin = 4.0
 
+// If a process gets this many times as far as it can be corrected from at full pace, the rounding
+// of its readings can make it run away.
+const farthest_fling = 1e13
+
 pub type Approach {
   // Whether the target has changed during a move, and the process hasn't yet arrived.
   pub readonly is_interruption: Bool = false,
@@ -110,9 +114,11 @@ fn direct_push(error: Chain, top_pace: F64, budget: Budget, most: F64) -> F64 {
   excess = excess_speed(error, pace)
   if excess == 0.0 { return correction }
 
-  // Above order 2, braking flings the process far back, so it's only done if it will work.
+  // Above order 2, braking flings the process far back, so it's only done if it will work and the
+  // process can be brought back.
   least = least_push(error, soonest: 0.5 / top_pace, latest: 16.0 / pace)
-  if error.order > 2 and least >= most { return correction }
+  is_too_far = (top_pace / pace).powi(error.order) > farthest_fling
+  if error.order > 2 and (least >= most or is_too_far) { return correction }
 
   // The braking fades in, or the command would chatter.
   correction + min(2.0 * excess, 1.0) * max(braking_margin * least - correction, 0.0)

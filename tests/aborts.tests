@@ -105,3 +105,24 @@ test "a target that swings to and fro doesn't jolt the command, even if it moves
   targets = List.filled_by(3000, sample => 0.5 * (0.008 * F64(sample - sample % hold)).sin())
   expect largest_step(edit rig, targets) < 0.005
 }
+
+// The brakes could just stop it, but would fling it to where an F64's rounding is heavy noise.
+test "a sixth-order process passes a target that it would be lost by stopping at" {
+  var rig = Rig(Settings {
+    order: 6,
+    input_strength: 1.0,
+    sample_period: 0.028,
+    response_speed: 1.0,
+    observer_speed: 5.8,
+    min_observer_speed: 2.5,
+    min_command: -1.0,
+    max_command: 1.0,
+  })
+
+  rig.run(target: 4e8, samples: 770)
+  rig.process.load = -0.79
+  rig.run(target: 4e8, samples: 1400)
+  target = each(7e7, 7.2e7, 7.5e7)
+  rig.run(target, samples: 200_000)
+  expect rig.process.output().is_near(target, 1e3)
+}
