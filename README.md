@@ -76,6 +76,7 @@ For any settings, targets and readings, in real floating-point arithmetic:
 - The observer's speed stays inside your range.
 - Logged load changes never overlap, even with ones that you've already taken. Each ends on the sample whose update logged it, and starts on an earlier one that happened. No update loses or alters one.
 - A target or a reading that's NaN or infinite is refused, and a refused update changes nothing.
+- `strength_tolerance` changes nothing but the log: two controllers that differ only in it give the very same commands and estimates. One that isn't from 1 to 10 is refused.
 
 The proofs stop there. They don't say that a command is a good one, that the estimate is right, or that the right changes get logged.
 
@@ -91,7 +92,6 @@ Most of these run on simulated machines whose units, tuning, loads and noise are
 - **That a withdrawn target isn't chased,** at orders 1 and 2, when limits or drag have held the process back.
 - **Which changes get logged:** at the default tolerance, on a process at rest, a step of 1.25 times the threshold or more is, once and promptly. One under the threshold, a knock, a drift or a long move isn't. Nor is noise, at orders 1 to 3. A step of 1.5 times the threshold is also logged just after a mild knock.
 - **That a step during a move is logged** if it's too large for the tolerance to explain, at tolerances of up to 1.08 (or 1 at orders 5 and 6), and at 1.1 on a winch and a gimbal. **That no move or limit is logged** while the strength is within any tolerance, at every order.
-- **That the tolerance changes no command and no estimate.**
 - **That hitting a limit doesn't move the estimate or get logged,** at orders 1 to 4. With a wrong `input_strength`, the estimate includes that error's share of the command, and the log allows for it.
 - **That noise is measured, and slows the observer** just enough to hold the jitter, at every order, and that the observer recovers.
 - At every order: that moving the sensor's zero changes nothing but the shaped target, apart from rounding, that other units change nothing, and that a perfect sensor shows no noise while `initial_command` holds the process still at its target.

@@ -171,6 +171,12 @@ pub fn Controller.take_load_changes(edit self) -> List<LoadChange> {
 // For proofs: no load change that's still to be logged can start before this sample.
 pub spec fn Controller.earliest_next_change(self) -> Int { @loads.earliest_start() }
 
+// For proofs: whether two controllers are the same, apart from their logs and tolerances.
+pub spec fn Controller.steers_like(self, other: Controller) -> Bool {
+  settings = Settings { ..other.settings, strength_tolerance: @settings.strength_tolerance }
+  identical(self, Controller { ..other, settings, loads: @loads })
+}
+
 fn Controller.accepts(self, input: F64) -> Bool {
   claim if result { input.is_finite() }
 

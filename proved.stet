@@ -1,6 +1,6 @@
 // Rules about several calls. This file is only here for its proofs, and users can't import it.
 
-import ./adrc { Controller, LoadChange }
+import ./adrc { Controller, LoadChange, Settings }
 
 pub type Call = update(F64, F64) | take_log
 
@@ -26,4 +26,34 @@ spec fn all_end_before(taken: [LoadChange], controller: Controller) -> Bool {
     earlier.end < controller.earliest_next_change()
       and every later in controller.load_changes() { earlier.end < later.start }
   }
+}
+
+// The tolerance changes nothing but the log, whatever calls are made.
+pub fn run_with_two_tolerances(
+  settings: Settings,
+  tolerance: F64,
+  calls: [Call],
+) -> (Controller, Controller) {
+  claim if succeeds { identical(result.0.command(), result.1.command()) }
+  claim if succeeds { identical(result.0.disturbance(), result.1.disturbance()) }
+  claim if succeeds { result.0.steers_like(result.1) }
+
+  var one = Controller(settings)
+  var other = Controller(Settings { ..settings, strength_tolerance: tolerance })
+  for call in calls {
+    invariant one.steers_like(other)
+
+    match call {
+      :update(target, reading) => {
+        _ = one.update(target, reading) catch _ { 0.0 }
+        _ = other.update(target, reading) catch _ { 0.0 }
+      }
+      :take_log => {
+        _ = one.take_load_changes()
+        _ = other.take_load_changes()
+      }
+    }
+  }
+
+  (one, other)
 }
