@@ -25,7 +25,7 @@ The winch here is the one in tests/machines.tests, which has 600 N and logs chan
 - A move always plans on at least 5% of the command's range, so it may overshoot under a load that leaves less. The winch, holding 595 N, ends a 30 m descent 0.4 m too low, or 4.8 m if `initial_command` is 0.
 - A load that arrives during a long move slows the rest of it. One that's heavy and late, and comes after the target was set, can still carry the process past it, and far past it above order 2.
 - If a new target interrupts a move, and the process is in danger of passing it, the process is steered straight there. The command may then jump, and use all of its range and rate to brake. `shaped_target()` follows the process meanwhile.
-- A process that's too fast and too near to stop passes its new target, and then comes back to it. At orders 1 and 2, it brakes as hard as it can up to the target. Rule 5 comes before rule 10, so it also passes a target if stopping would fling it too far to bring back, which has only been seen at order 6.
+- A process that's too fast and too near to stop passes its new target, and then comes back to it. At orders 1 and 2, it brakes as hard as it can up to the target. Rule 5 comes before rule 10, so it also passes a target if stopping would fling it too far to bring back, which is mainly a risk at order 6.
 - A new target that's very near can be passed by up to about `0.2 * input_strength * reach / response_speed^order`, where the reach is half of the command's range. That's mostly with a weak input, which the estimate trails.
 - If the limits have held the process well behind its path, and the target is then brought back, the path starts again from the process. `shaped_target()` jumps there.
 - A target that keeps moving is followed with a lag, since the path is always ready to stop at it. The process isn't braked hard for a target that changed within `1 / response_speed` seconds of the last change, until it has held still for that long.

@@ -52,7 +52,7 @@ It prints `80.0 °C, against -300 W` and `load changed at 5020`. demo/main.stet 
 | On a Controller | What it gives |
 |-|-|
 | `Controller(settings)` | A controller, or a `BadSetting` failure that names the setting. |
-| `update(target, reading)` | The next command, or a `BadInput` failure for a number that's NaN, infinite or too large to compute with. It takes about 0.3 µs at order 2. |
+| `update(target, reading)` | The next command, or a `BadInput` failure for a number that's NaN, infinite or too large to compute with. It takes 0.3 to 0.5 µs at order 2. |
 | `command()` | The latest command. Keep holding it if an update is refused. |
 | `disturbance()` | The estimated push, in the command's units. |
 | `shaped_target()` | How far the smooth path has got. It jumps back to the process if you withdraw a target that the process was far behind, and follows the process while that's being kept from passing a new target. |
@@ -88,7 +88,7 @@ Most of these run on simulated machines whose units, tuning, loads and noise are
 - **That a steady load is canceled,** at every order, with a strength as rough as the table above allows. Loads take up to 95% of the command's reach from the middle of its range, or 80% at orders 5 and 6. The rate limit may make that reach take up to `30 / response_speed` seconds. Canceling under noise is only tested at orders 1 and 2.
 - **Stability isn't proved, and orders 4 to 6 can still run away** under a heavier load and a tight rate limit: order 4 has at 99.9% of the reach, and orders 5 and 6 at 99%.
 - **That a long move stops at its target,** at every order, under a load of up to 90% of the reach that's there from switch-on, and that the controller wasn't told of. A load that lands after the target was set is only tested on one winch.
-- **That a move to a new target stops there, whatever move it interrupts,** at every order, after a load of up to 90% of the reach has landed and been found. The target is one that half of the real brakes could stop at, and may be passed by 1% of the move, or by a little more if the move is small. A stop that takes nearly all of the brakes, and one that's too late, are only tested on one winch. **Above order 3, a late stop can fling the process very far back.**
+- **That a move to a new target stops there, whatever move it interrupts,** at every order, after a load of up to 90% of the reach has landed and been found. The target is one that half of the real brakes could stop at, and may be passed by 1% of the process's farthest distance from it, plus the small amount that NOTES.md gives. A stop that takes nearly all of the brakes, and one that's too late, are only tested on one winch. **Above order 3, a late stop can fling the process very far back.**
 - **That a withdrawn target isn't chased,** at orders 1 and 2, when limits or drag have held the process back.
 - **Which changes get logged:** at the default tolerance, on a process at rest, a step of 1.25 times the threshold or more is, once and promptly. One under the threshold, a knock, a drift or a long move isn't. Nor is noise, at orders 1 to 3. A step of 1.5 times the threshold is also logged just after a mild knock.
 - **That a step during a move is logged** if it's too large for the tolerance to explain, at tolerances of up to 1.08 (or 1 at orders 5 and 6), and at 1.1 on a winch and a gimbal. **That no move or limit is logged** while the strength is within any tolerance, at every order.
