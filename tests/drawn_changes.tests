@@ -217,7 +217,8 @@ test "an overload is logged once, and the limits that it leads to aren't" (seed:
 
 test "noise isn't logged, from the start or in a burst, but a step under it is" (seed: u32) {
   var rng = random.new(seed), rig = drawn_rig(edit rng, each(1..=3))
-  settings = rig.controller.settings
+  settings = Settings { ..rig.controller.settings, strength_tolerance: each(2.0, 1.0) }
+  rig.controller = Controller(settings)
   if rng.chance(0.5) { wait(edit rig, 3.0) }
   rig.noise =
     noise_that_slows_to(settings, spread(edit rng, 1.0, 5.0) * settings.min_observer_speed)
