@@ -1,6 +1,7 @@
 # Notes
 ## Open questions
 - **Above order 3, is a late stop worth the swing back?** Rule 10 is kept even when it takes nearly all of the brakes, and that flings the process back the way that it came. About 1 in 20 drawn interruptions strayed over 2.5 times as far as they did when they could overshoot at order 4, and over 7 times at order 6. The worst strayed thousands of times as far at order 4, and millions at order 6. The alternative is to pass a target that's only just within reach, by lowering `most` in control/approach.stet.
+- **Does rule 10 cover a target that never holds still?** It's taken not to, beyond keeping the process from gathering speed that it can't lose. Such a target runs into the process whenever it turns, so the alternative is a jolt at each turn of a joystick. A target that's wound back to 0 and left there is covered.
 
 ## Rules that must always hold
 1. A command is never outside my size limits, and never moves faster than my rate limit.
