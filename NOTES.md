@@ -1,7 +1,6 @@
 # Notes
 ## Open questions
-- **Above order 3, is a late stop worth the swing back?** Rule 10 is kept even when it takes nearly all of the brakes, and that flings the process back the way that it came. About 1 in 20 drawn interruptions strayed over 2.5 times as far as they did when they could overshoot at order 4, and over 7 times at order 6. The worst strayed thousands of times as far at order 4, and millions at order 6. The alternative is to pass a target that's only just within reach, by lowering `most` in control/approach.stet.
-- **Does rule 10 cover a target that never holds still?** It's taken not to, beyond keeping the process from gathering speed that it can't lose. Such a target runs into the process whenever it turns, so the alternative is a jolt at each turn of a joystick. A target that's wound back to 0 and left there is covered.
+None.
 
 ## Rules that must always hold
 1. A command is never outside my size limits, and never moves faster than my rate limit.
@@ -13,9 +12,13 @@
 7. Moving my sensor's zero changes nothing but the shaped target, apart from rounding.
 8. A process that's held still, with a perfect sensor, never slows the observer. That doesn't cover one that's clamped while the command moves.
 9. An update never stops my program, and its command is never NaN.
-10. A move to a target that I set after the load was found stops at that target, if the actuator can stop it there.
+10. A move to a target that I set after the load was found stops at that target, if the actuator can stop it there without flinging it back faster than a speed limit.
 11. While my real strength is within my `strength_tolerance`, neither a move nor hitting a limit is logged as a load change.
 12. The tolerance never changes a command or an estimate.
+13. The controller never drives my process over a speed limit. From rest, with fixed limits, an exact strength, a perfect sensor and a steady load that's been found, it stays within 1% of them, whatever targets I give.
+14. Neither keeping to a speed limit nor changing one is logged as a load change, while my strength is within my tolerance.
+15. If I never set a speed limit, every answer is exactly as it was before there were any.
+16. Speed limits that are refused, or that are already in force, leave the controller as it was.
 
 ## Other rules that a user would notice
 The winch here is the one in tests/machines.tests, which has 600 N and logs changes of 60 N or more.
@@ -27,9 +30,13 @@ The winch here is the one in tests/machines.tests, which has 600 N and logs chan
 - A load that arrives during a long move slows the rest of it. One that's heavy and late, and comes after the target was set, can still carry the process past it, and far past it above order 2.
 - If a new target interrupts a move, and the process is in danger of passing it, the process is steered straight there. The command may then jump, and use all of its range and rate to brake. `shaped_target()` follows the process meanwhile.
 - A process that's too fast and too near to stop passes its new target, and then comes back to it. At orders 1 and 2, it brakes as hard as it can up to the target. Rule 5 comes before rule 10, so it also passes a target if stopping would fling it too far to bring back, which is mainly a risk at order 6.
+- With no speed limit, a late stop above order 3 flings the process back the way that it came. The worst drawn runs strayed thousands of times as far as an overshoot would have at order 4, and millions at order 6.
 - A new target that's very near can be passed by up to about `0.2 * input_strength * reach / response_speed^order`, where the reach is half of the command's range. That's mostly with a weak input, which the estimate trails.
 - If the limits have held the process well behind its path, and the target is then brought back, the path starts again from the process. `shaped_target()` jumps there.
-- A target that keeps moving is followed with a lag, since the path is always ready to stop at it. The process isn't braked hard for a target that changed within `1 / response_speed` seconds of the last change, until it has held still for that long.
+- A target that keeps moving is followed with a lag, since the path is always ready to stop at it. The process isn't braked hard for a target that changed within `1 / response_speed` seconds of the last change, until it has held still for that long. So rule 10 doesn't cover a target that never holds still.
+- A long move cruises within 2% of its speed limit, if the actuator can keep that up. A target that moves more slowly than the limit is followed as if there were none, and a faster one is followed at the limit.
+- A process that has been held back, or pushed off its target, returns no faster than its speed limit. One that a load carries over a limit is slowed promptly once the load is found.
+- New speed limits apply from the next update, to the move that's under way. A process that's now too fast slows smoothly.
 - Above order 1, a tight rate limit also slows the recovery from a load, so that the command can keep up.
 - A process that's clamped while the command moves looks like a changing load. It can be logged as one, and can slow a fast observer.
 - Noise is whatever an observer at 3 times the top speed can't follow, averaged over about `20 / observer_speed` seconds. One wild reading slows the observer for a while. At order 1, so can a large step in the load, if `observer_speed * sample_period` is over 0.1.
