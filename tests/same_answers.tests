@@ -1,0 +1,51 @@
+// With no speed limit, every answer has to be just what it was before there were any.
+
+import random
+import ./drawn_moves { drawn_rig }
+import ./machines { range_of, spread, usual_move }
+
+// Mixes every bit of every answer, from runs with jumps, ramps, loads and noise.
+fn fingerprint(order: Int) -> u64 {
+  var rng = random.new(order), hash: u64 = 0
+  for _ in 0..10 {
+    var rig = drawn_rig(edit rng, order), target = 0.0, slope = 0.0
+    settings = rig.controller.settings
+    move = usual_move(settings)
+    for _ in 0..2000 {
+      if rng.chance(0.005) { target = rng.normal() * spread(edit rng, 0.1, 1000.0) * move }
+      if rng.chance(0.003) {
+        slope = if slope == 0.0 { 0.05 * rng.normal() * move } else { 0.0 }
+      }
+
+      if rng.chance(0.0005) { rig.noise = spread(edit rng, 1e-8, 1e-2) * move }
+      if rng.chance(0.003) {
+        rig.process.load = 0.8 * (rng.float() - 0.5) * range_of(settings) - settings.initial_command
+      }
+
+      target += slope
+      rig.step(target)
+      controller = rig.controller
+      for answer in [
+        controller.command(),
+        controller.disturbance(),
+        controller.shaped_target(),
+        controller.noise(),
+        controller.observer_speed,
+        F64(controller.load_changes().sum(change => change.start + change.end)),
+      ] {
+        hash = (hash ^ (hash >> 32) ^ answer.bits()) *% 0x9e37_79b9_7f4a_7c15
+      }
+    }
+  }
+
+  hash
+}
+
+test fingerprint {
+  1 => 10809817081846337506
+  2 => 11898283320406917390
+  3 => 10024637191449378701
+  4 => 17715075508417609852
+  5 => 12611110440151536491
+  6 => 16807977005049952104
+}
