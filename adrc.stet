@@ -238,7 +238,7 @@ fn Controller.steer(edit self, target: F64) -> F64 {
   }
 
   if @approach.is_interruption { @profile.note_interruption() }
-  @profile.advance(target, pace, spare)
+  @profile.advance(target, pace, spare, @settings.speed_limits())
   @profile.rejoin_if_overrun(@observer.estimate, target, pace, spare)
 
   // The process is driven by the command as well as the disturbance, so both count as its push.

@@ -1,8 +1,9 @@
 // What a user says about the process, and the checks on it.
 
 import ./control/chain { Order, max_order, pace_of }
+import ./control/speed { SpeedLimits }
 
-// Speeds are in radians per second.
+// The response's and the observer's speeds are in radians per second.
 pub data Settings {
   // How many integrations lie between command and reading. It's 1 from a heater's power to its
   // temperature, and 2 from a motor's torque to its angle. It can be from 1 to 6.
@@ -43,6 +44,10 @@ pub data Settings {
   // The factor by which the real strength may be larger or smaller than input_strength. It can be
   // from 1 to 10, and only decides which load changes are logged.
   strength_tolerance: F64 = 2.0,
+
+  // How fast the reading may grow, and shrink, in its own units a second.
+  max_rise_rate: F64 = F64.infinity(),
+  max_fall_rate: F64 = F64.infinity(),
 }
 
 pub table BadSetting | message: Str {
@@ -59,6 +64,8 @@ pub table BadSetting | message: Str {
   load_change_share  | "load_change_share must be finite and above 0"
   strength_tolerance | "strength_tolerance must be from 1 to 10"
   out_of_scale       | "a speed or input_strength is too extreme for this order and sample_period"
+  max_rise_rate      | "max_rise_rate must be above 0"
+  max_fall_rate      | "max_fall_rate must be above 0"
 }
 
 pub BadSetting is Shown {
@@ -84,12 +91,20 @@ internal fn Settings.check(self) fails BadSetting {
   if not is_positive(@jitter_share) { fail :jitter_share }
   if not is_positive(@load_change_share) { fail :load_change_share }
   if not (1.0 <= @strength_tolerance <= 10.0) { fail :strength_tolerance }
+  check_speed_limits(@max_rise_rate, @max_fall_rate)
 
   slowest = min(@response_speed, @min_observer_speed)
   smallest_gain = @pace(slowest).powi(@order + 1)
   if not (is_usable_factor(@reading_unit()) and is_usable_factor(smallest_gain)) {
     fail :out_of_scale
   }
+}
+
+internal fn check_speed_limits(max_rise_rate: F64, max_fall_rate: F64) fails BadSetting {
+  claim succeeds == (max_rise_rate > 0.0 and max_fall_rate > 0.0)
+
+  if not (max_rise_rate > 0.0) { fail :max_rise_rate }
+  if not (max_fall_rate > 0.0) { fail :max_fall_rate }
 }
 
 internal fn Settings.command_range(self) -> F64 { @max_command - @min_command }
@@ -100,6 +115,14 @@ internal fn Settings.pace(self, speed: F64) -> F64 { pace_of(speed * @sample_per
 
 // Dividing a reading by this gives it a chain's units.
 internal fn Settings.reading_unit(self) -> F64 { @input_strength * @sample_period.powi(@order) }
+
+// In a chain's units, which run backward if the input does.
+internal fn Settings.speed_limits(self) -> SpeedLimits {
+  rise = @max_rise_rate * @sample_period / @reading_unit().abs()
+  fall = @max_fall_rate * @sample_period / @reading_unit().abs()
+  (up, down) = if @input_strength > 0.0 { (rise, fall) } else { (fall, rise) }
+  SpeedLimits { up, down }
+}
 
 // Whether a number can be amplified by a filter and then squared, without overflowing an F64.
 internal fn is_in_scale(number: F64) -> Bool { number.abs() <= 1e100 }

@@ -41,7 +41,8 @@ pub fn affordable_pace(error: Chain, top_pace: F64, budget: Budget, step_share: 
   pace
 }
 
-fn slowed_to_fit(pace: F64, size: F64, power: Int, limit: F64) -> F64 {
+// The fastest pace, up to this one, at which `size * pace^power` is within the limit.
+pub fn slowed_to_fit(pace: F64, size: F64, power: Int, limit: F64) -> F64 {
   if size * pace.powi(power) <= limit { pace } else { (limit / size).pow(1.0 / F64(power)) }
 }
 

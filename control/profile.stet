@@ -2,6 +2,7 @@
 
 import ./chain { Chain, Order }
 import ./feedback { Budget }
+import ./speed { SpeedLimits, between, pace_to_limit }
 
 // A path uses about this much of what the actuator can spare. The rest is for correcting errors.
 const budget_share = 0.5
@@ -65,7 +66,7 @@ fn distance_outside(point: F64, low: F64, high: F64) -> F64 {
 }
 
 // Moves one sample toward the target. It steers by changing the push, so even that has no jumps.
-pub fn Profile.advance(edit self, target: F64, top_pace: F64, spare: Budget) {
+pub fn Profile.advance(edit self, target: F64, top_pace: F64, spare: Budget, limits: SpeedLimits) {
   order = @path.order
   var remaining = copy @path
   remaining.terms[0] -= target
@@ -86,14 +87,54 @@ pub fn Profile.advance(edit self, target: F64, top_pace: F64, spare: Budget) {
     pace = max(pace, stopping_pace(remaining, promised_pace))
   }
 
+  // A far target makes the pace very slow, so until it's nearer, the path just heads for its limit.
+  way = -remaining.terms[0].sign()
+  wanted = if is_far(remaining, way, pace, limits) {
+    way * F64.infinity()
+  } else {
+    feedback.critically_damped(remaining.terms[..order + 1], pace)
+  }
+
+  low = -@most_change(-1.0, limits, pace, top_pace, spare)
+  high = @most_change(1.0, limits, pace, top_pace, spare)
   @path.advance(command: 0.0)
-  @path.terms[order] += feedback.critically_damped(remaining.terms[..order + 1], pace)
+  @path.terms[order] += between(wanted, low, high)
+}
+
+// Whether a path is more than twice as far from its target as it would start to brake, at its limit
+// or its present speed. With no limit, it never is.
+fn is_far(remaining: Chain, way: F64, pace: F64, limits: SpeedLimits) -> Bool {
+  speed = max(limits.toward(way), way * remaining.terms[1])
+  pace * remaining.terms[0].abs() > 2.0 * F64(remaining.order + 1) * speed
+}
+
+// The most that the push may grow in this direction, if the path is to keep to its limit. The limit
+// is approached at no less than the move's own pace, or it would slow moves that don't reach it.
+fn Profile.most_change(
+  self,
+  way: F64,
+  limits: SpeedLimits,
+  move_pace: F64,
+  top_pace: F64,
+  spare: Budget,
+) -> F64 {
+  if not limits.toward(way).is_finite() { return F64.infinity() }
+  order = @path.order
+  excess = limits.excess(@path, way)
+  pace = pace_to_limit(excess[..order], top_pace, path_budget(spare, order - 1))
+  feedback.critically_damped(excess[..order], max(pace, move_pace))
 }
 
 fn path_pace(remaining: Chain, top_pace: F64, spare: Budget) -> F64 {
-  // As the push builds up gradually, it peaks at less than 1 / (order + 2) of its budget.
-  push = spare.push * budget_share * F64(remaining.order + 2)
-  feedback.affordable_pace(remaining, top_pace, Budget { push, step: spare.step * budget_share })
+  feedback.affordable_pace(remaining, top_pace, path_budget(spare, remaining.order))
+}
+
+// As the push builds up gradually, it peaks at less than 1 / (integrations + 2) of its budget.
+fn path_budget(spare: Budget, integrations: Int) -> Budget {
+  Budget {
+    push: spare.push * budget_share * (F64(integrations) + 2.0),
+    step: spare.step * budget_share,
+  }
 }
 
 // The pace that stops a path at its target by braking steadily from now on, which is twice the

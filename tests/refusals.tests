@@ -54,6 +54,16 @@ test "a strength tolerance has to be from 1 to 10" {
   expect "{adrc.BadSetting.strength_tolerance}" == "strength_tolerance must be from 1 to 10"
 }
 
+test "a speed limit has to be above 0" {
+  fine = each(5e-324, 1.0, F64.infinity())
+  expect Controller(Settings { ..good, max_rise_rate: fine, max_fall_rate: fine }) succeeds
+  bad = each(0.0, -1.0, -F64.infinity(), F64.nan())
+  expect Controller(Settings { ..good, max_rise_rate: bad }) fails :max_rise_rate
+  expect Controller(Settings { ..good, max_fall_rate: bad }) fails :max_fall_rate
+  expect "{adrc.BadSetting.max_rise_rate}" == "max_rise_rate must be above 0"
+  expect "{adrc.BadSetting.max_fall_rate}" == "max_fall_rate must be above 0"
+}
+
 test "settings whose gains would overflow or vanish are refused" {
   expect Controller(Settings { ..good, sample_period: 1e-200 }) fails :out_of_scale
   expect Controller(Settings { ..good, input_strength: 1e300 }) fails :out_of_scale

@@ -1,0 +1,53 @@
+// A record of where a process has been, for asking how fast it went.
+
+import adrc { Settings }
+import ./machines { winch }
+import ./rig { Rig }
+
+pub const limited_winch = Settings { ..winch, max_rise_rate: 1.0, max_fall_rate: 0.5 }
+
+// `positions` has the starting point, and then the output after each sample.
+pub data Trip { rig: Rig, positions: List<F64>, commands: List<F64> = [] }
+
+// The process starts at rest, under the load that the initial command balances.
+pub fn Trip.new(settings: Settings, strength_ratio: F64 = 1.0, start: F64 = 0.0) -> Trip {
+  var rig = Rig(settings, strength_ratio)
+  rig.process.state[0] = start
+  rig.process.load = -settings.initial_command
+  Trip { rig, positions: [start] }
+}
+
+pub fn Trip.step(edit self, target: F64) {
+  @positions.push(@rig.step(target))
+  @commands.push(@rig.controller.command())
+}
+
+pub fn Trip.is_before(self, seconds: F64) -> Bool { @commands.size < @sample_at(seconds) }
+
+pub fn Trip.run(edit self, target: F64, until: F64) {
+  while @is_before(until) { @step(target) }
+}
+
+// The positions from one time to another, in seconds.
+pub fn Trip.places(self, from: F64, to: F64) -> [F64] {
+  @positions[@sample_at(from)..@sample_at(to) + 1]
+}
+
+// The real change in position over each sample, divided by the sample period.
+pub fn Trip.speeds(self, from: F64, to: F64) -> List<F64> {
+  places = @places(from, to)
+  List.filled_by(places.size - 1, i => (places[i + 1] - places[i]) / @rig.process.period)
+}
+
+// The most that the command changed in a sample.
+pub fn Trip.largest_step(self) -> F64 {
+  highest(List.filled_by(@commands.size - 1, i => (@commands[i + 1] - @commands[i]).abs()))
+}
+
+pub fn highest(numbers: [F64]) -> F64 { numbers.max() else panic("no samples") }
+
+pub fn lowest(numbers: [F64]) -> F64 { numbers.min() else panic("no samples") }
+
+fn Trip.sample_at(self, seconds: F64) -> Int {
+  (seconds / @rig.process.period).round().to_int() else panic("too long a run")
+}
