@@ -10,6 +10,7 @@ import ./control/actuator { Actuator }
 import ./control/approach { Approach }
 import ./control/chain { Order, next_sample }
 import ./control/feedback
+import ./control/governor { Governor }
 import ./control/load_watch { LoadWatch, Observation, are_apart }
 import ./control/noise { NoiseGauge, jitter_at_speed, speed_for_jitter }
 import ./control/observer { Gains, Observer }
@@ -44,6 +45,7 @@ pub type Controller {
   observer: Observer,
   profile: Profile,
   approach: Approach,
+  governor: Governor,
   loads: LoadWatch,
 }
   claim @order == @settings.order
@@ -83,6 +85,7 @@ pub fn Controller.new(settings: Settings) -> Controller fails BadSetting {
     observer: Observer(order, disturbance),
     profile: Profile(order),
     approach: Approach(),
+    governor: Governor(settings.speed_limits()),
     loads: LoadWatch(order, disturbance, threshold, settings.strength_tolerance),
   }
 }
@@ -232,19 +235,27 @@ fn Controller.steer(edit self, target: F64) -> F64 {
   spare = @actuator.spare(@disturbance())
 
   // The path keeps up with a process that's steered directly, so that it can take over again.
-  if @approach.steer(@observer.estimate, target, pace, @actuator) is some(push) {
+  if @approach.steer(@observer.estimate, target, pace, @actuator) is some(direct) {
+    push = @governor.limit(direct, @observer.estimate, pace, @actuator)
     @profile.rejoin(@observer.estimate, min(max(push, -spare.push), spare.push))
     return push - @disturbance()
   }
 
   if @approach.is_interruption { @profile.note_interruption() }
-  @profile.advance(target, pace, spare, @settings.speed_limits())
+  @profile.advance(target, pace, spare, @governor.limits)
   @profile.rejoin_if_overrun(@observer.estimate, target, pace, spare)
 
   // The process is driven by the command as well as the disturbance, so both count as its push.
   var error = @observer.estimate.minus(@profile.path)
   error.terms[error.order] += @command()
 
-  correction = feedback.correction(error, pace, spare)
-  @profile.path.push() + correction - @disturbance()
+  wanted = @profile.path.push() + feedback.correction(error, pace, spare)
+  push = @governor.limit(wanted, @observer.estimate, pace, @actuator)
+
+  // A path that's too fast follows the process until it has slowed.
+  if @profile.is_too_fast(@governor.limits) {
+    @profile.rejoin(@observer.estimate, @actuator.within_room(push, @disturbance()))
+  }
+
+  push - @disturbance()
 }

@@ -24,14 +24,25 @@ pub fn Actuator.new(low: F64, high: F64, max_step: F64, command: F64) -> Actuato
 }
 
 // What's left, in both directions, for moving the process once a disturbance has been canceled.
-pub fn Actuator.spare(self, disturbance: F64) -> Budget {
-  Budget { push: min(@room(1.0, disturbance), @room(-1.0, disturbance)), step: @max_step }
+pub fn Actuator.spare(self, disturbance: F64, least_share: F64 = least_spare_share) -> Budget {
+  push = min(@room(1.0, disturbance, least_share), @room(-1.0, disturbance, least_share))
+  Budget { push, step: @max_step }
 }
 
 // The push that's left in just one direction, which is up if `way` is positive.
-pub fn Actuator.room(self, way: F64, disturbance: F64) -> F64 {
+pub fn Actuator.room(
+  self,
+  way: F64,
+  disturbance: F64,
+  least_share: F64 = least_spare_share,
+) -> F64 {
   room = if way > 0.0 { @high + disturbance } else { -disturbance - @low }
-  max(room, least_spare_share * (@high - @low))
+  max(room, least_share * (@high - @low))
+}
+
+// The nearest push to this one that there's room for.
+pub fn Actuator.within_room(self, push: F64, disturbance: F64) -> F64 {
+  min(max(push, -@room(-1.0, disturbance)), @room(1.0, disturbance))
 }
 
 // Brings the command as close to the wanted one as the limits allow in one sample.

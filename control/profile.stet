@@ -7,6 +7,9 @@ import ./speed { SpeedLimits, between, pace_to_limit }
 // A path uses about this much of what the actuator can spare. The rest is for correcting errors.
 const budget_share = 0.5
 
+// A path that's cruising can be this many times as fast as its limit, without being too fast.
+const speed_margin = 1.001
+
 pub type Profile {
   // Where the process should be, how it should be moving, and the push that keeps it on the path.
   pub readonly path: Chain,
@@ -58,6 +61,13 @@ pub fn Profile.rejoin_if_overrun(edit self, process: Chain, target: F64, pace: F
   } else if overrun.abs() <= slack {
     @heading = (target - position).sign()
   }
+}
+
+// A path can be over a limit if it has been started again from a process that's too fast, or that's
+// nearing the limit more briskly than a path does.
+pub fn Profile.is_too_fast(self, limits: SpeedLimits) -> Bool {
+  speed = @path.terms[1]
+  speed.abs() > speed_margin * limits.toward(speed)
 }
 
 // It's positive above the range, negative below it, and 0 inside it.

@@ -1,0 +1,58 @@
+// Keeps the process itself to its speed limits, whatever push is wanted for it.
+//
+// A path keeps to them too, but a process can be far from its path, or be steered without one.
+
+import ./actuator { Actuator }
+import ./chain { Chain }
+import ./feedback { Budget, critically_damped, slowed_to_fit }
+import ./speed { SpeedLimits, between, pace_to_limit }
+
+// How much of the spare push, and of the rate limit, each term of an approach to a speed limit may
+// ask for, by order. They were found by simulation. With more, the actuator can fall behind and the
+// process go over its limit. With less, more stops are given up for fear of the swing back.
+const push_shares = [0.0, 0.0, 1.6, 1.6, 1.25, 1.0, 0.8]
+const step_shares = [0.0, 0.0, 1.0, 0.5, 0.25, 0.15, 0.1]
+
+// A path may count on more push than is left, but a speed limit can't. This share of the command's
+// range only keeps the pace above 0 under an overload.
+const least_room_share = 1e-4
+
+pub type Governor { pub readonly limits: SpeedLimits }
+
+pub fn Governor.new(limits: SpeedLimits) -> Governor { Governor { limits } }
+
+// Returns the push that's nearest to the wanted one, and won't take the process over a limit.
+pub fn Governor.limit(self, wanted: F64, estimate: Chain, pace: F64, actuator: Actuator) -> F64 {
+  low = -most_push(estimate, -1.0, @limits, pace, actuator)
+  between(wanted, low, high: most_push(estimate, 1.0, @limits, pace, actuator))
+}
+
+// The hardest that a process may be pushed up (1) or down (-1).
+fn most_push(
+  estimate: Chain,
+  way: F64,
+  limits: SpeedLimits,
+  response_pace: F64,
+  actuator: Actuator,
+) -> F64 {
+  // At order 1, the push is the speed.
+  order = estimate.order
+  if order == 1 or not limits.toward(way).is_finite() { return limits.toward(way) }
+
+  // The latest push is left out, since a command that set its own pace would chatter.
+  var excess = limits.excess(estimate, way)
+  excess[order - 1] = 0.0
+  room = actuator.spare(estimate.push(), least_room_share)
+  budget = Budget { push: push_shares[order] * room.push, step: step_shares[order] * room.step }
+
+  // This is as stiff as the usual correction, so it can stand as rough a strength.
+  top_pace = min(response_pace * F64(order) / F64(order - 1), 1.0)
+  pace = pace_to_limit(excess[..order], top_pace, budget)
+
+  // The last term is measured against what a critically damped approach would have it be. Only the
+  // rate limit says how quickly that gap may close, so a distant limit leaves the push alone.
+  last = order - 2
+  gap = critically_damped(excess[..last], pace) - excess[last]
+  closing_pace = max(pace, slowed_to_fit(top_pace, gap.abs(), 2, budget.step))
+  critically_damped(excess[1..last + 1], pace) + closing_pace * gap
+}

@@ -1,0 +1,120 @@
+// Speed limits on machines of any order, units and tuning.
+
+import adrc { Controller, Settings }
+import random { Rng }
+import ./drawn_moves { drawn_rig, response_samples }
+import ./machines { range_of, spread, usual_move }
+import ./rig { Rig }
+
+// The speed that makes a usual move in one of the response's time constants.
+pub fn usual_speed(settings: Settings) -> F64 { usual_move(settings) * settings.response_speed }
+
+// A machine with a rough strength that's holding its load at 0. It has a limit of `slowest` to
+// `fastest` usual speeds for going up (1) or down (-1), and perhaps one for the other way.
+pub fn limited_rig(edit rng: Rng, order: Int, way: F64, slowest: F64, fastest: F64) -> Rig {
+  var rig = drawn_rig(edit rng, order)
+  settings = rig.controller.settings
+  ahead = spread(edit rng, slowest, fastest) * usual_speed(settings)
+  back = match rng.below(3) {
+    0 => ahead
+    1 => F64.infinity()
+    else => spread(edit rng, slowest, fastest) * usual_speed(settings)
+  }
+
+  (max_rise_rate, max_fall_rate) = if way > 0.0 { (ahead, back) } else { (back, ahead) }
+  rig.controller = Controller(Settings { ..settings, max_rise_rate, max_fall_rate })
+  rig
+}
+
+pub fn limit_toward(settings: Settings, way: F64) -> F64 {
+  if way > 0.0 { settings.max_rise_rate } else { settings.max_fall_rate }
+}
+
+// The speed of a change over one sample, as a share of its limit.
+fn share_of_limit(settings: Settings, change: F64) -> F64 {
+  change.abs() / settings.sample_period / limit_toward(settings, change)
+}
+
+// Runs one sample, and returns the process's speed as a share of its limit.
+pub fn timed_step(edit rig: Rig, target: F64) -> F64 {
+  before = rig.process.output()
+  change = rig.step(target) - before
+  share_of_limit(rig.controller.settings, change)
+}
+
+test "no targets drive a process or its path over a limit" (seed: u32) {
+  set_time_limit(120s)
+  var rng = random.new(seed)
+  way = rng.normal().sign()
+  var rig = limited_rig(edit rng, each(1..=6), way, slowest: 0.01, fastest: 100.0)
+  var settings = copy rig.controller.settings
+  reach = range_of(settings) / 2.0
+  settings.initial_command += min(1.2 * rng.float(), 0.95) * rng.normal().sign() * reach
+  if rng.chance(0.3) {
+    settings.max_command_rate = reach * settings.response_speed / spread(edit rng, 1.0, 30.0)
+  }
+
+  rig = Rig.held_at(settings, 0.0)
+  stride = limit_toward(settings, way) / settings.response_speed
+  for _ in 0..10 {
+    var target = rig.process.output() + rng.normal() * spread(edit rng, 0.03, 1000.0) * stride
+    slope = if rng.chance(0.2) { 0.05 * rng.normal() * stride } else { 0.0 }
+    for _ in 0..response_samples(settings, spread(edit rng, 0.2, 60.0)) {
+      target += slope
+      position = rig.process.output()
+      path = rig.controller.shaped_target()
+      expect timed_step(edit rig, target) <= 1.01
+      is_with_process = rig.controller.shaped_target().is_near(position, 1e-4 * stride)
+      expect is_with_process
+        or share_of_limit(settings, rig.controller.shaped_target() - path) <= 1.01
+    }
+  }
+}
+
+test "a long move cruises at its limit and stops at its target, with a rough strength" (seed: u32) {
+  set_time_limit(120s)
+  order = each(1..=6)
+  var rng = random.new(seed)
+  way = rng.normal().sign()
+
+  // At order 1, the limit has to be one that the actuator can keep up.
+  var rig = limited_rig(edit rng, order, way, 0.01, fastest: if order == 1 { 0.4 } else { 3.0 })
+  settings = rig.controller.settings
+  target = 100.0 * way * limit_toward(settings, way) / settings.response_speed
+  for _ in 0..response_samples(settings, 150.0) {
+    share = timed_step(edit rig, target)
+    progress = rig.process.output() / target
+    expect share <= 1.05 and progress < 1.0001
+    if 0.3 < progress < 0.7 { expect share.is_near(1.0, 0.01) }
+  }
+
+  expect (rig.process.output() / target).is_near(1.0, 1e-4)
+  expect rig.controller.load_changes() == []
+}
+
+test "a process that a load carries off is slowed to its limit, and ends at its target" (
+  seed: u32,
+) {
+  set_time_limit(120s)
+  order = each(1..=6)
+  var rng = random.new(seed)
+  way = rng.normal().sign()
+  var rig = limited_rig(edit rng, order, way, slowest: 0.1, fastest: 3.0)
+  settings = rig.controller.settings
+  stride = limit_toward(settings, way) / settings.response_speed
+  target = if rng.chance(0.3) { 0.0 } else { 60.0 * way * stride }
+  rig.run(target, response_samples(settings, 20.0))
+
+  // Above order 4, a heavier load flings the process too far for a slow return to be tested.
+  weight = rng.normal().sign() * rng.float() * if order <= 4 { 0.6 } else { 0.1 }
+  rig.process.load += weight * range_of(settings) / 2.0
+  rig.run(target, response_samples(settings, F64(3 * order + 2)))
+  var calm = 0
+  for _ in 0..response_samples(settings, 5000.0) {
+    expect timed_step(edit rig, target) <= 1.01
+    calm = if rig.process.output().is_near(target, 1e-4 * stride) { calm + 1 } else { 0 }
+    if calm == 300 { break }
+  }
+
+  expect calm == 300
+}
