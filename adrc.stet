@@ -253,7 +253,10 @@ fn Controller.steer(edit self, target: F64) -> F64 {
   push = @governor.limit(wanted, @observer.estimate, pace, @actuator)
 
   // A path that's too fast follows the process until it has slowed.
-  if @profile.is_too_fast(@governor.limits) {
+  position = @observer.estimate.terms[0]
+  is_astray =
+    @approach.is_interruption and @profile.is_astray(position, target, pace, @governor.limits)
+  if is_astray or @profile.is_too_fast(@governor.limits) {
     @profile.rejoin(@observer.estimate, @actuator.within_room(push, @disturbance()))
   }
 

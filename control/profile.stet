@@ -10,6 +10,10 @@ const budget_share = 0.5
 // A path that's cruising can be this many times as fast as its limit, without being too fast.
 const speed_margin = 1.001
 
+// A path is astray if the process would take this share of a time constant, at its speed limit, to
+// make up the part of their gap that isn't on the way to the target.
+const astray_share = 0.25
+
 pub type Profile {
   // Where the process should be, how it should be moving, and the push that keeps it on the path.
   pub readonly path: Chain,
@@ -43,7 +47,7 @@ pub fn Profile.note_interruption(edit self) {
 pub fn Profile.rejoin_if_overrun(edit self, process: Chain, target: F64, pace: F64, spare: Budget) {
   order = @path.order
   position = process.terms[0]
-  overrun = distance_outside(@path.terms[0], min(position, target), max(position, target))
+  overrun = @overrun(position, target)
 
   // A gap this wide between the process and its path takes all of the spare push to correct.
   slack = spare.push / pace.powi(order)
@@ -68,6 +72,18 @@ pub fn Profile.rejoin_if_overrun(edit self, process: Chain, target: F64, pace: F
 pub fn Profile.is_too_fast(self, limits: SpeedLimits) -> Bool {
   speed = @path.terms[1]
   speed.abs() > speed_margin * limits.toward(speed)
+}
+
+// A process can't catch up with a path that's cruising, so even a small gap between them lasts.
+// After a new target, that gap can lead the process the wrong way, or past the target.
+pub fn Profile.is_astray(self, position: F64, target: F64, pace: F64, limits: SpeedLimits) -> Bool {
+  overrun = @overrun(position, target)
+  overrun.abs() * pace > astray_share * limits.toward(overrun)
+}
+
+// How far the path is outside the stretch from the process to the target.
+fn Profile.overrun(self, position: F64, target: F64) -> F64 {
+  distance_outside(@path.terms[0], min(position, target), max(position, target))
 }
 
 // It's positive above the range, negative below it, and 0 inside it.

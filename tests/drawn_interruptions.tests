@@ -30,7 +30,7 @@ fn rig_in_move(edit rng: Rng, order: Int, length: F64) -> Rig {
 
 // How far up (1) or down (-1) the process would get, if it braked from now on with half of the push
 // and the rate that it really has. The controller has no part in this.
-fn stopping_point(rig: Rig, way: F64) -> F64 {
+pub fn stopping_point(rig: Rig, way: F64) -> F64 {
   settings = rig.controller.settings
   var process = copy rig.process, command = rig.controller.command()
   limit = if way * process.gain > 0.0 { settings.min_command } else { settings.max_command }

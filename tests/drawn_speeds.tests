@@ -2,6 +2,7 @@
 
 import adrc { Controller, Settings }
 import random { Rng }
+import ./drawn_interruptions { stopping_point }
 import ./drawn_moves { drawn_rig, response_samples }
 import ./machines { range_of, spread, usual_move }
 import ./rig { Rig }
@@ -113,6 +114,39 @@ test "a process that a load carries off is slowed to its limit, and ends at its 
   for _ in 0..response_samples(settings, 5000.0) {
     expect timed_step(edit rig, target) <= 1.01
     calm = if rig.process.output().is_near(target, 1e-4 * stride) { calm + 1 } else { 0 }
+    if calm == 300 { break }
+  }
+
+  expect calm == 300
+}
+
+test "a move that interrupts a cruise stops at its target, even after a load" (seed: u32) {
+  set_time_limit(120s)
+  order = each(1..=6)
+  var rng = random.new(seed)
+  way = rng.normal().sign()
+  var rig = limited_rig(edit rng, order, way, slowest: 0.03, fastest: 1.0)
+  settings = rig.controller.settings
+  stride = limit_toward(settings, way) / settings.response_speed
+  rig.run(1e4 * way * stride, response_samples(settings, spread(edit rng, 1.0, 20.0)))
+
+  // The load holds the process back, which leaves it behind its path.
+  if rng.chance(0.7) {
+    weight = rng.float() * if order <= 4 { 0.6 } else { 0.1 }
+    rig.process.load -= way * settings.input_strength.sign() * weight * range_of(settings) / 2.0
+    rig.run(1e4 * way * stride, response_samples(settings, F64(6 * order + 10)))
+  }
+
+  // A target ahead has to leave room to stop with no swing back, which takes a stride for each
+  // order.
+  new_way = rng.normal().sign()
+  gap = (spread(edit rng, 0.1, 10.0) + F64(order)) * stride
+  target = stopping_point(rig, new_way) + new_way * gap
+  var calm = 0
+  for _ in 0..response_samples(settings, 5000.0) {
+    left = new_way * (target - rig.step(target))
+    expect left > -0.1 * stride
+    calm = if left.abs() < 1e-4 * stride { calm + 1 } else { 0 }
     if calm == 300 { break }
   }
 

@@ -48,6 +48,20 @@ test "nor does an oven whose door has been open" {
   expect 2000 <= changes[0].start <= 2030 and 4000 <= changes[1].start <= 4030
 }
 
+test "an oven that's behind its path doesn't chase it past a new target" {
+  var trip =
+    Trip(Settings { ..limited_heater, max_rise_rate: 0.02, max_fall_rate: 0.005 }, start: 40.0)
+  heat(edit trip, target: 80.0, until: 200.0)
+  heat(edit trip, target: 80.0, until: 200.0 + each(30.0, 50.0), door: 500.0)
+  heat(edit trip, target: 80.0, until: 400.0)
+  here = trip.rig.process.output()
+  expect trip.rig.controller.shaped_target() > here + 1.5
+  target = here + each(-1.0, 1.0)
+  heat(edit trip, target, until: 1200.0)
+  expect highest(trip.places(400.0, 1200.0)) < max(here + 0.5, target + 0.01)
+  expect trip.rig.process.output().is_near(target, 0.01)
+}
+
 test "a lift that snags a crate, and is aborted, keeps to its limits and stops at 0" {
   var trip = Trip(limited_winch)
   trip.run(target: 30.0, until: 5.0)
