@@ -85,7 +85,7 @@ pub fn Controller.new(settings: Settings) -> Controller fails BadSetting {
     observer: Observer(order, disturbance),
     profile: Profile(order),
     approach: Approach(),
-    governor: Governor(settings.speed_limits()),
+    governor: Governor(order, settings.speed_limits()),
     loads: LoadWatch(order, disturbance, threshold, settings.strength_tolerance),
   }
 }
@@ -200,6 +200,7 @@ fn Controller.start_over(edit self, reading: F64) {
   @observer = Observer(@order, disturbance)
   @profile = Profile(@order)
   @approach = Approach()
+  @governor = Governor(@order, @governor.limits)
   @loads.start_over(disturbance)
   @start_at(reading)
   @has_started_over = true
@@ -213,7 +214,8 @@ fn Controller.observe(edit self, reading: F64) {
   @observer_speed = @speed_in_noise()
   pace = @settings.pace(@observer_speed)
   gains = Gains(@order, pace)
-  @observer.observe(gains, @command(), reading)
+  surprise = @observer.observe(gains, @command(), reading)
+  @governor.watch(gains, pace, surprise)
 
   speed = @observer_speed * @settings.sample_period
   jitter = jitter_at_speed(@order, @gauge.deviation(), speed)

@@ -12,7 +12,9 @@ fn Controller.spoil(edit self, part: Part, value: F64) {
 }
 
 test "a controller whose estimates overflow holds its command, and then works as before" {
-  var rig = Rig(usual_settings(each(1..=3)))
+  limit = each(F64.infinity(), 0.5)
+  var rig =
+    Rig(Settings { ..usual_settings(each(1..=3)), max_rise_rate: limit, max_fall_rate: limit })
   for load in [0.0, 0.5] {
     rig.process.load = load
     rig.run(target: 1.0, samples: 1500)

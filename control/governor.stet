@@ -3,8 +3,10 @@
 // A path keeps to them too, but a process can be far from its path, or be steered without one.
 
 import ./actuator { Actuator }
-import ./chain { Chain }
+import ./chain { Chain, Order }
+import ./drift { Drift }
 import ./feedback { Budget, critically_damped, slowed_to_fit }
+import ./observer { Gains }
 import ./speed { SpeedLimits, between, pace_to_limit }
 
 // How much of the spare push, and of the rate limit, each term of an approach to a speed limit may
@@ -17,32 +19,44 @@ const step_shares = [0.0, 0.0, 1.0, 0.5, 0.25, 0.15, 0.1]
 // range only keeps the pace above 0 under an overload.
 const least_room_share = 1e-4
 
-pub type Governor { pub readonly limits: SpeedLimits }
+pub type Governor { pub readonly limits: SpeedLimits, drift: Drift }
 
-pub fn Governor.new(limits: SpeedLimits) -> Governor { Governor { limits } }
+pub fn Governor.new(order: Order, limits: SpeedLimits) -> Governor {
+  Governor { limits, drift: Drift(order) }
+}
+
+// Takes what the observer made of a reading.
+pub fn Governor.watch(edit self, gains: Gains, pace: F64, surprise: F64) {
+  @drift.watch(gains, pace, surprise)
+}
 
 // Returns the push that's nearest to the wanted one, and won't take the process over a limit.
 pub fn Governor.limit(self, wanted: F64, estimate: Chain, pace: F64, actuator: Actuator) -> F64 {
-  low = -most_push(estimate, -1.0, @limits, pace, actuator)
-  between(wanted, low, high: most_push(estimate, 1.0, @limits, pace, actuator))
+  // A push that has overflowed is left for the controller to notice and report.
+  if not @limits.has_any() or not wanted.is_finite() { return wanted }
+
+  process = estimate.minus(@drift.lag)
+  low = @drift.lag.push() - most_push(process, -1.0, @limits, pace, actuator)
+  high = @drift.lag.push() + most_push(process, 1.0, @limits, pace, actuator)
+  between(wanted, low, high)
 }
 
 // The hardest that a process may be pushed up (1) or down (-1).
 fn most_push(
-  estimate: Chain,
+  process: Chain,
   way: F64,
   limits: SpeedLimits,
   response_pace: F64,
   actuator: Actuator,
 ) -> F64 {
   // At order 1, the push is the speed.
-  order = estimate.order
+  order = process.order
   if order == 1 or not limits.toward(way).is_finite() { return limits.toward(way) }
 
   // The latest push is left out, since a command that set its own pace would chatter.
-  var excess = limits.excess(estimate, way)
+  var excess = limits.excess(process, way)
   excess[order - 1] = 0.0
-  room = actuator.spare(estimate.push(), least_room_share)
+  room = actuator.spare(process.push(), least_room_share)
   budget = Budget { push: push_shares[order] * room.push, step: step_shares[order] * room.step }
 
   // This is as stiff as the usual correction, so it can stand as rough a strength.

@@ -5,7 +5,7 @@
 // time constants, so they stretch when noise slows the observer.
 
 import ./chain { Order, next_sample }
-import ./observer { Gains, Observer }
+import ./observer { Gains, Observer, settling_time }
 
 // A change is suspected once this share of the threshold has shown.
 const onset_share = 0.25
@@ -161,9 +161,6 @@ fn Suspect.aged(self, seen: Observation, level: Level) -> Suspect {
 fn Suspect.ended(self, end: Int, level: Level) -> LoadChange {
   LoadChange { start: @start, end, before: @before.disturbance, after: level.disturbance }
 }
-
-// An observer has found 99% of a step in the load after about this many time constants.
-fn settling_time(order: Order) -> F64 { F64(2 * order + 5) }
 
 fn History.new(level: Level) -> History { History { recent: level, earlier: level } }
 

@@ -32,8 +32,11 @@ pub fn Observer.observe(edit self, gains: Gains, command: F64, reading: F64) -> 
   surprise
 }
 
+// An observer has found 99% of a step in the load after about this many time constants.
+pub fn settling_time(order: Order) -> F64 { F64(2 * order + 5) }
+
 // How much of a surprise is added to each term of the estimate.
-pub type Gains { shares: Terms }
+pub type Gains { pub readonly shares: Terms }
 
 // Puts all the poles of the observer's error at 1 - pace. Matching the error's characteristic
 // polynomial with (z - 1 + pace)^(order + 1) gives a triangular system, solved here from its end.

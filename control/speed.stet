@@ -9,6 +9,8 @@ import ./feedback { Budget, slowed_to_fit }
 // The most that a position may grow, and shrink, in a sample. Each is infinite if there's no limit.
 pub data SpeedLimits { up: F64, down: F64 }
 
+pub fn SpeedLimits.has_any(self) -> Bool { @up.is_finite() or @down.is_finite() }
+
 // The limit for going up if `way` is positive, and otherwise for going down.
 pub fn SpeedLimits.toward(self, way: F64) -> F64 {
   if way > 0.0 { @up } else { @down }

@@ -152,3 +152,39 @@ test "a move that interrupts a cruise stops at its target, even after a load" (s
 
   expect calm == 300
 }
+
+test "a process cruises at its limit against a spring, which the estimate trails" (seed: u32) {
+  set_time_limit(120s)
+  order = each(1..=6)
+  var rng = random.new(seed)
+  way = rng.normal().sign()
+  var rig = limited_rig(edit rng, order, way, slowest: 0.001, fastest: 0.01)
+  settings = rig.controller.settings
+  target = 100.0 * way * limit_toward(settings, way) / settings.response_speed
+  stiffness = spread(edit rng, 0.05, 0.4) / F64(order * order) * range_of(settings) / 2.0
+    / usual_move(settings) * settings.input_strength.sign()
+  for _ in 0..response_samples(settings, 80.0) {
+    rig.process.load = -settings.initial_command - stiffness * rig.process.output()
+    share = timed_step(edit rig, target)
+    expect share <= 1.05
+    if rig.process.output() / target > 0.3 { expect share.is_near(1.0, 0.01) }
+  }
+
+  expect rig.process.output() / target > 0.6
+}
+
+test "a process that a new load holds back never races afterward" (seed: u32) {
+  var rng = random.new(seed)
+  way = rng.normal().sign()
+  settings =
+    limited_rig(edit rng, each(1..=6), way, slowest: 0.02, fastest: 0.3).controller.settings
+  var rig = Rig.held_at(settings, 0.0)
+  target = 1e4 * way * usual_move(settings)
+  rig.run(target, response_samples(settings, 20.0 + 10.0 * rng.float()))
+  rig.process.load -= way * settings.input_strength.sign() * 0.3 * rng.float() * range_of(settings)
+  for _ in 0..response_samples(settings, 40.0) {
+    before = rig.process.output()
+    speed = way * (rig.step(target) - before) / settings.sample_period
+    expect speed <= 1.01 * limit_toward(settings, way)
+  }
+}

@@ -48,6 +48,12 @@ test "nor does an oven whose door has been open" {
   expect 2000 <= changes[0].start <= 2030 and 4000 <= changes[1].start <= 4030
 }
 
+test "an oven cruises at its limit, though its losses grow as it heats" {
+  var trip = Trip(limited_heater, start: 20.0)
+  heat(edit trip, target: 80.0, until: 900.0, loss: each(2.0, 7.0))
+  expect highest(trip.speeds(0.0, 900.0)) <= 0.101 and lowest(trip.speeds(150.0, 500.0)) >= 0.099
+}
+
 test "an oven that's behind its path doesn't chase it past a new target" {
   var trip =
     Trip(Settings { ..limited_heater, max_rise_rate: 0.02, max_fall_rate: 0.005 }, start: 40.0)
