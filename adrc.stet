@@ -142,6 +142,26 @@ pub fn Controller.update(edit self, target: F64, reading: F64) -> F64 fails BadI
   @command()
 }
 
+// Sets both speed limits, which apply from the next update. `settings` shows the ones in force.
+pub fn Controller.set_speed_limits(edit self, max_rise_rate: F64, max_fall_rate: F64)
+    fails BadSetting {
+  setup.check_speed_limits(max_rise_rate, max_fall_rate)
+  if max_rise_rate == @settings.max_rise_rate and max_fall_rate == @settings.max_fall_rate {
+    return
+  }
+
+  @settings.max_rise_rate = max_rise_rate
+  @settings.max_fall_rate = max_fall_rate
+
+  // A process that the old limits kept from its path would leap after it.
+  if @governor.is_holding {
+    @profile.rejoin(@observer.estimate, @command() + @disturbance())
+  }
+
+  pace = @settings.pace(@settings.response_speed)
+  @governor.set_limits(@settings.speed_limits(), @observer.estimate, pace, @actuator)
+}
+
 // The latest command.
 pub fn Controller.command(self) -> F64 { @actuator.command }
 
@@ -252,13 +272,14 @@ fn Controller.steer(edit self, target: F64) -> F64 {
   error.terms[error.order] += @command()
 
   wanted = @profile.path.push() + feedback.correction(error, pace, spare)
-  push = @governor.limit(wanted, @observer.estimate, pace, @actuator)
+  is_slowing = @profile.is_too_fast(@governor.limits)
+  push = @governor.limit(wanted, @observer.estimate, pace, @actuator, is_slowing)
 
   // A path that's too fast follows the process until it has slowed.
   position = @observer.estimate.terms[0]
   is_astray =
     @approach.is_interruption and @profile.is_astray(position, target, pace, @governor.limits)
-  if is_astray or @profile.is_too_fast(@governor.limits) {
+  if is_slowing or is_astray {
     @profile.rejoin(@observer.estimate, @actuator.within_room(push, @disturbance()))
   }
 

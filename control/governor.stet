@@ -4,7 +4,7 @@
 
 import ./actuator { Actuator }
 import ./chain { Chain, Order }
-import ./drift { Drift }
+import ./drift { Drift, common_part }
 import ./feedback { Budget, critically_damped, slowed_to_fit }
 import ./observer { Gains }
 import ./speed { SpeedLimits, between, pace_to_limit }
@@ -19,7 +19,16 @@ const step_shares = [0.0, 0.0, 1.0, 0.5, 0.25, 0.15, 0.1]
 // range only keeps the pace above 0 under an overload.
 const least_room_share = 1e-4
 
-pub type Governor { pub readonly limits: SpeedLimits, drift: Drift }
+pub type Governor {
+  pub readonly limits: SpeedLimits,
+
+  // Whether the latest push had to be cut back.
+  pub readonly is_holding: Bool = false,
+  drift: Drift,
+
+  // How far past what the limits allow the push may be, so that a lower limit doesn't make it jump.
+  leeway: F64 = 0.0,
+}
 
 pub fn Governor.new(order: Order, limits: SpeedLimits) -> Governor {
   Governor { limits, drift: Drift(order) }
@@ -30,8 +39,38 @@ pub fn Governor.watch(edit self, gains: Gains, pace: F64, surprise: F64) {
   @drift.watch(gains, pace, surprise)
 }
 
+pub fn Governor.set_limits(
+  edit self,
+  limits: SpeedLimits,
+  estimate: Chain,
+  pace: F64,
+  actuator: Actuator,
+) {
+  push = actuator.command + estimate.push()
+  before = @allowed(push, estimate, pace, actuator)
+  @limits = limits
+  @leeway += before - @allowed(push, estimate, pace, actuator)
+}
+
 // Returns the push that's nearest to the wanted one, and won't take the process over a limit.
-pub fn Governor.limit(self, wanted: F64, estimate: Chain, pace: F64, actuator: Actuator) -> F64 {
+// `is_slowing` says that the wanted push is already bringing the process down to its limit.
+pub fn Governor.limit(
+  edit self,
+  wanted: F64,
+  estimate: Chain,
+  pace: F64,
+  actuator: Actuator,
+  is_slowing: Bool = false,
+) -> F64 {
+  push = @allowed(wanted, estimate, pace, actuator)
+
+  // Leeway that isn't needed is gone for good. The rest fades, unless a path is using it to slow.
+  @leeway = common_part(if is_slowing { @leeway } else { (1.0 - pace) * @leeway }, wanted - push)
+  @is_holding = @leeway != wanted - push
+  if @is_holding { push + @leeway } else { wanted }
+}
+
+fn Governor.allowed(self, wanted: F64, estimate: Chain, pace: F64, actuator: Actuator) -> F64 {
   // A push that has overflowed is left for the controller to notice and report.
   if not @limits.has_any() or not wanted.is_finite() { return wanted }
 
