@@ -57,6 +57,32 @@ test "settings and inputs of any scale are refused, or keep the rules" (seed: u3
   }
 }
 
+test "so do speed limits of any scale, however often they change" (seed: u32) {
+  decades = each(3.0, 20.0, 110.0)
+  var rng = random.new(seed)
+  var controller = Controller(wild_settings(edit rng, decades)) catch _ { return }
+  var target = 0.0, reading = 0.0
+  for _ in 0..300 {
+    if rng.chance(0.05) { target = rng.normal() * magnitude(edit rng, decades) }
+    if rng.chance(0.05) { reading = rng.normal() * magnitude(edit rng, decades) }
+    if rng.chance(0.1) { set_wild_limits(edit controller, edit rng, decades) }
+    checked_update(edit controller, target, reading)
+  }
+}
+
+fn set_wild_limits(edit controller: Controller, edit rng: Rng, decades: F64) {
+  limits = [
+    5e-324,
+    magnitude(edit rng, decades),
+    magnitude(edit rng, decades),
+    magnitude(edit rng, 300.0),
+    F64.max_value(),
+    F64.infinity(),
+  ]
+
+  controller.set_speed_limits(any_of(edit rng, limits), any_of(edit rng, limits))
+}
+
 test "no estimate overflows, even at the edges of what's accepted" (seed: u32) {
   var rng = random.new(seed)
   order = each(1..=6)
@@ -79,7 +105,9 @@ test "no estimate overflows, even at the edges of what's accepted" (seed: u32) {
   inputs = [-1e100, -1.0, 0.0, 5e-324, 1e100]
   restlessness = any_of(edit rng, [0.01, 0.1, 1.0])
   var target = 0.0, reading = 0.0
+  has_limits = each(false, true)
   for _ in 0..500 {
+    if has_limits and rng.chance(0.1) { set_wild_limits(edit controller, edit rng, 100.0) }
     if rng.chance(restlessness) { target = any_of(edit rng, inputs) }
     if rng.chance(restlessness) { reading = any_of(edit rng, inputs) }
     checked_update(edit controller, target, reading)
@@ -95,6 +123,7 @@ test "a process that's held still has no noise at all, at any scale" (seed: u32)
     * if rng.chance(0.5) { settings.min_command } else { settings.max_command }
   var controller = Controller(settings) catch _ { return }
   position = rng.normal() * magnitude(edit rng, decades)
+  if each(false, true) { set_wild_limits(edit controller, edit rng, decades) }
   for _ in 0..100 {
     command = controller.update(target: position, reading: position) catch _ { return }
     expect controller.observer_speed == settings.observer_speed

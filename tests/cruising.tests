@@ -74,3 +74,15 @@ test "a limit on rising alone doesn't slow a fall" {
     expect rig.step(target: -20.0).is_near(free.step(target: -20.0), 1e-6)
   }
 }
+
+// README.md quotes these.
+test "noise shakes a cruise, but doesn't bias it or get logged" {
+  (noise, most) = each((0.0001, 1.002), (0.001, 1.02), (0.005, 1.05))
+  var trip = Trip(limited_winch)
+  trip.rig.noise = noise
+  trip.run(target: 30.0, until: 40.0)
+  expect highest(trip.speeds(0.0, 40.0)) <= most
+  expect (trip.speeds(5.0, 25.0).sum() / 10_000.0).is_near(1.0, 0.005)
+  expect trip.rig.process.output().is_near(30.0, 0.01)
+  expect trip.rig.controller.load_changes() == []
+}

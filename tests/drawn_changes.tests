@@ -3,6 +3,7 @@
 
 import adrc { Controller, Settings }
 import random { Rng }
+import ./drawn_speeds { usual_speed }
 import ./machines {
   drawn_machine, drawn_strength_ratio, noise_that_slows_to, range_of, samples_in, spread,
   usual_move,
@@ -285,6 +286,47 @@ test "no move or limit is logged while the strength is within any tolerance" (se
   }
 
   expect rig.controller.load_changes() == []
+}
+
+test "nor is keeping to speed limits, or changing them" (seed: u32) {
+  var rng = random.new(seed)
+  tolerance = if rng.chance(0.2) { 1.0 } else { 1.0 + spread(edit rng, 0.01, 9.0) }
+  var rig = rig_within(edit rng, each(1..=6), tolerance), target = 0.0
+  settings = rig.controller.settings
+  wait(edit rig, 2.1)
+  for _ in 0..6 {
+    rise = spread(edit rng, 0.01, 10.0) * usual_speed(settings)
+    rig.controller.set_speed_limits(rise, rise * spread(edit rng, 0.1, 10.0))
+    if rng.chance(0.6) { target = far_target(edit rng, settings) }
+    rig.run(target, samples_in(settings, spread(edit rng, 1.0, 10.0), settings.response_speed))
+  }
+
+  expect rig.controller.load_changes() == []
+}
+
+test "a step while cruising is logged just as it is at rest" (seed: u32) {
+  var rng = random.new(seed), resting = drawn_rig(edit rng, each(1..=6))
+  settings = resting.controller.settings
+  speed = spread(edit rng, 0.02, 0.3) * usual_speed(settings)
+  var cruising = copy resting
+  cruising.controller.set_speed_limits(speed, speed)
+  target = either_way(edit rng) * 1e4 * usual_move(settings)
+  step =
+    either_way(edit rng) * spread(edit rng, 1.25 * threshold(settings), 0.3 * range_of(settings))
+  samples = samples_in(settings, 20.0, settings.response_speed)
+  for load in [resting.process.load, resting.process.load + step] {
+    resting.process.load = load
+    cruising.process.load = load
+    resting.run(0.0, samples)
+    cruising.run(target, samples)
+  }
+
+  expect cruising.controller.load_changes().size == 1
+  change = cruising.controller.load_changes()[0]
+  at_rest = resting.controller.load_changes()[0]
+  expect (change.start - at_rest.start).abs() <= top_settling(settings) / 4
+  expect change.before.is_near(at_rest.before, 0.05 * step.abs())
+  expect change.after.is_near(at_rest.after, 0.05 * step.abs())
 }
 
 test "the tolerance changes no command and no estimate" (seed: u32) {

@@ -88,6 +88,7 @@ test "moving the sensor's zero changes nothing but the shaped target" (seed: u32
     input_strength: if rng.chance(0.5) { usual.input_strength } else { -usual.input_strength },
     max_command_rate: if rng.chance(0.5) { 3.0 } else { F64.infinity() },
     initial_command: rng.float() - 0.5,
+    max_rise_rate: each(F64.infinity(), 0.2),
   }
 
   offset = rng.normal() * 10.0.powi(rng.below(4) - 1)

@@ -2,6 +2,7 @@
 
 import adrc { Settings }
 import random
+import ./drawn_speeds { limit_toward, usual_speed }
 import ./machines { drawn_machine, drawn_strength_ratio, range_of, spread, usual_move }
 import ./rig { Rig }
 
@@ -22,6 +23,8 @@ fn converted(settings: Settings, units: Units) -> Settings {
     max_command: max(limits[0], limits[1]),
     max_command_rate: settings.max_command_rate * units.command.abs() / units.time,
     initial_command: settings.initial_command * units.command,
+    max_rise_rate: limit_toward(settings, units.reading) * units.reading.abs() / units.time,
+    max_fall_rate: limit_toward(settings, -units.reading) * units.reading.abs() / units.time,
   }
 }
 
@@ -34,6 +37,11 @@ test "other units, or a sensor or motor that's turned around, change nothing" (s
     reading: rng.normal().sign().ldexp(rng.below(81) - 40),
     command: rng.normal().sign().ldexp(rng.below(81) - 40),
     time: 1.0.ldexp(rng.below(21) - 10),
+  }
+
+  if each(false, true) {
+    settings.max_rise_rate = spread(edit rng, 0.01, 10.0) * usual_speed(settings)
+    settings.max_fall_rate = spread(edit rng, 0.01, 10.0) * usual_speed(settings)
   }
 
   var rig = Rig(settings, drawn_strength_ratio(edit rng, order)), target = 0.0, noise = 0.0
