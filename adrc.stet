@@ -53,6 +53,8 @@ pub type Controller {
   claim @actuator.max_step == @settings.max_command_rate * @settings.sample_period
   claim @settings.min_observer_speed <= @observer_speed <= @settings.observer_speed
   claim @loads.sample_count == @sample_count
+  claim @settings.max_rise_rate > 0.0 and @settings.max_fall_rate > 0.0
+  claim identical(@governor.limits, @settings.speed_limits())
 
 pub fn Controller.new(settings: Settings) -> Controller fails BadSetting {
   claim never panics
@@ -145,19 +147,36 @@ pub fn Controller.update(edit self, target: F64, reading: F64) -> F64 fails BadI
 // Sets both speed limits, which apply from the next update. `settings` shows the ones in force.
 pub fn Controller.set_speed_limits(edit self, max_rise_rate: F64, max_fall_rate: F64)
     fails BadSetting {
+  spec is_same =
+    max_rise_rate == old @settings.max_rise_rate and max_fall_rate == old @settings.max_fall_rate
+
+  claim never panics
+  claim succeeds == (max_rise_rate > 0.0 and max_fall_rate > 0.0)
+  claim if fails or is_same { identical(self, old self) }
+  claim if succeeds {
+    identical(@settings, Settings { ..old @settings, max_rise_rate, max_fall_rate })
+  }
+
+  // The command, the estimates, the log and the sample numbers all carry on.
+  claim identical(self, Controller {
+    ..old self,
+    settings: @settings,
+    profile: @profile,
+    governor: @governor,
+  })
+
   setup.check_speed_limits(max_rise_rate, max_fall_rate)
   if max_rise_rate == @settings.max_rise_rate and max_fall_rate == @settings.max_fall_rate {
     return
   }
-
-  @settings.max_rise_rate = max_rise_rate
-  @settings.max_fall_rate = max_fall_rate
 
   // A process that the old limits kept from its path would leap after it.
   if @governor.is_holding {
     @profile.rejoin(@observer.estimate, @command() + @disturbance())
   }
 
+  @settings.max_rise_rate = max_rise_rate
+  @settings.max_fall_rate = max_fall_rate
   pace = @settings.pace(@settings.response_speed)
   @governor.set_limits(@settings.speed_limits(), @observer.estimate, pace, @actuator)
 }

@@ -2,7 +2,7 @@
 
 import ./adrc { Controller, LoadChange, Settings }
 
-pub type Call = update(F64, F64) | take_log
+pub type Call = update(F64, F64) | set_speed_limits(F64, F64) | take_log
 
 // A change that has been taken from the log never overlaps one that's logged afterward.
 pub fn take_then_carry_on(edit controller: Controller, calls: [Call]) -> List<LoadChange> {
@@ -14,6 +14,7 @@ pub fn take_then_carry_on(edit controller: Controller, calls: [Call]) -> List<Lo
 
     match call {
       :update(target, reading) => _ = controller.update(target, reading) catch _ { continue }
+      :set_speed_limits(rise, fall) => controller.set_speed_limits(rise, fall) catch _ { continue }
       :take_log => _ = controller.take_load_changes()
     }
   }
@@ -47,6 +48,10 @@ pub fn run_with_two_tolerances(
       :update(target, reading) => {
         _ = one.update(target, reading) catch _ { 0.0 }
         _ = other.update(target, reading) catch _ { 0.0 }
+      }
+      :set_speed_limits(rise, fall) => {
+        one.set_speed_limits(rise, fall) catch _ {}
+        other.set_speed_limits(rise, fall) catch _ {}
       }
       :take_log => {
         _ = one.take_load_changes()

@@ -46,6 +46,8 @@ pub fn Governor.set_limits(
   pace: F64,
   actuator: Actuator,
 ) {
+  claim identical(@limits, limits)
+
   push = actuator.command + estimate.push()
   before = @allowed(push, estimate, pace, actuator)
   @limits = limits
