@@ -291,16 +291,24 @@ fn Controller.steer(edit self, target: F64) -> F64 {
   error.terms[error.order] += @command()
 
   wanted = @profile.path.push() + feedback.correction(error, pace, spare)
-  is_slowing = @profile.is_too_fast(@governor.limits)
-  push = @governor.limit(wanted, @observer.estimate, pace, @actuator, is_slowing)
+  push = if @governor.limits.has_any() { @govern(wanted, target, pace) } else { wanted }
+  push - @disturbance()
+}
+
+// Cuts back a push that would follow the path too fast, and keeps the path from misleading the
+// process.
+fn Controller.govern(edit self, wanted: F64, target: F64, pace: F64) -> F64 {
+  limits = @governor.limits
+  estimate = @observer.estimate
+  is_slowing = @profile.is_too_fast(limits)
+  push = @governor.limit(wanted, estimate, pace, @actuator, is_slowing)
 
   // A path that's too fast follows the process until it has slowed.
-  position = @observer.estimate.terms[0]
   is_astray =
-    @approach.is_interruption and @profile.is_astray(position, target, pace, @governor.limits)
+    @approach.is_interruption and @profile.is_astray(estimate.terms[0], target, pace, limits)
   if is_slowing or is_astray {
-    @profile.rejoin(@observer.estimate, @actuator.within_room(push, @disturbance()))
+    @profile.rejoin(estimate, @actuator.within_room(push, @disturbance()))
   }
 
-  push - @disturbance()
+  push
 }

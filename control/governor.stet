@@ -36,7 +36,7 @@ pub fn Governor.new(order: Order, limits: SpeedLimits) -> Governor {
 
 // Takes what the observer made of a reading.
 pub fn Governor.watch(edit self, gains: Gains, pace: F64, surprise: F64) {
-  @drift.watch(gains, pace, surprise)
+  if @limits.has_any() { @drift.watch(gains, pace, surprise) }
 }
 
 pub fn Governor.set_limits(
@@ -47,6 +47,12 @@ pub fn Governor.set_limits(
   actuator: Actuator,
 ) {
   claim identical(@limits, limits)
+
+  // With no limits it isn't kept up to date, so it starts afresh.
+  if not limits.has_any() {
+    self = Governor(estimate.order, limits)
+    return
+  }
 
   push = actuator.command + estimate.push()
   before = @allowed(push, estimate, pace, actuator)
@@ -64,6 +70,7 @@ pub fn Governor.limit(
   actuator: Actuator,
   is_slowing: Bool = false,
 ) -> F64 {
+  if not @limits.has_any() { return wanted }
   push = @allowed(wanted, estimate, pace, actuator)
 
   // Leeway that isn't needed is gone for good. The rest fades, unless a path is using it to slow.
@@ -74,7 +81,7 @@ pub fn Governor.limit(
 
 fn Governor.allowed(self, wanted: F64, estimate: Chain, pace: F64, actuator: Actuator) -> F64 {
   // A push that has overflowed is left for the controller to notice and report.
-  if not @limits.has_any() or not wanted.is_finite() { return wanted }
+  if not wanted.is_finite() { return wanted }
 
   process = estimate.minus(@drift.lag)
   low = @drift.lag.push() - most_push(process, -1.0, @limits, pace, actuator)

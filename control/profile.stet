@@ -113,18 +113,18 @@ pub fn Profile.advance(edit self, target: F64, top_pace: F64, spare: Budget, lim
     pace = max(pace, stopping_pace(remaining, promised_pace))
   }
 
-  // A far target makes the pace very slow, so until it's nearer, the path just heads for its limit.
-  way = -remaining.terms[0].sign()
-  wanted = if is_far(remaining, way, pace, limits) {
-    way * F64.infinity()
-  } else {
-    feedback.critically_damped(remaining.terms[..order + 1], pace)
+  var change = feedback.critically_damped(remaining.terms[..order + 1], pace)
+  if limits.has_any() {
+    // A far target makes the pace very slow, so until it's nearer, the path just heads for its
+    // limit.
+    way = -remaining.terms[0].sign()
+    if is_far(remaining, way, pace, limits) { change = way * F64.infinity() }
+    low = -@most_change(-1.0, limits, pace, top_pace, spare)
+    change = between(change, low, high: @most_change(1.0, limits, pace, top_pace, spare))
   }
 
-  low = -@most_change(-1.0, limits, pace, top_pace, spare)
-  high = @most_change(1.0, limits, pace, top_pace, spare)
   @path.advance(command: 0.0)
-  @path.terms[order] += between(wanted, low, high)
+  @path.terms[order] += change
 }
 
 // Whether a path is more than twice as far from its target as it would start to brake, at its limit
