@@ -1,5 +1,5 @@
 # adrc
-A disturbance canceling controller (active disturbance rejection control) for gimbals, winches, heaters and other things that you have no good model of. It treats all that's unknown as one hidden push, estimates that push at every sample, and subtracts it from the command. It also turns target changes into smooth paths, slows its observer when noise grows, and logs sudden load changes.
+A disturbance canceling controller (active disturbance rejection control) for gimbals, winches, heaters and other things that you have no good model of. It treats all that's unknown as one hidden push, estimates that push at every sample, and subtracts it from the command. It also turns target changes into smooth paths, can limit how fast the process moves, slows its observer when noise grows, and logs sudden load changes.
 
 ## Using it
 In your project, run `stet add PATH/TO/THIS/FOLDER control/adrc`. Then call `update` once in each sample period, and hold the command that it returns until the next. You can switch on at any reading, but wait until the sensor is ready, since the path starts from the first.
@@ -48,18 +48,68 @@ It prints `80.0 °C, against -300 W` and `load changed at 5020`. demo/main.stet 
 | `jitter_share` | How much noise may shake the estimated push before the observer slows, as a share of the command's range. It's 0.01 by default. |
 | `load_change_share` | The smallest load change to log, as a share of the command's range. It's 0.1 by default. |
 | `strength_tolerance` | The factor by which the real strength may be larger or smaller than `input_strength`, from 1 to 10. It's 2 by default, and only affects the log. See below. |
+| `max_rise_rate`, `max_fall_rate` | The speed limits: how fast the reading may grow, and shrink, in its own units a second. Each has to be above 0. By default they're infinite, which means no limit. See below. |
 
 | On a Controller | What it gives |
 |-|-|
 | `Controller(settings)` | A controller, or a `BadSetting` failure that names the setting. |
-| `update(target, reading)` | The next command, or a `BadInput` failure for a number that's NaN, infinite or too large to compute with. It takes 0.3 to 0.5 µs at order 2. |
+| `update(target, reading)` | The next command, or a `BadInput` failure for a number that's NaN, infinite or too large to compute with. It takes 0.3 to 0.5 µs at order 2, and about 0.1 µs more with speed limits. |
+| `set_speed_limits(max_rise_rate, max_fall_rate)` | Sets both limits, from the next update. A bad one is a `BadSetting` failure that names it, and then neither changes. |
+| `settings` | The settings, with the speed limits that are now in force. |
 | `command()` | The latest command. Keep holding it if an update is refused. |
 | `disturbance()` | The estimated push, in the command's units. |
-| `shaped_target()` | How far the smooth path has got. It jumps back to the process if you withdraw a target that the process was far behind, and follows the process while that's being kept from passing a new target. |
+| `shaped_target()` | How far the smooth path has got. It jumps back to the process if you withdraw a target that the process was far behind, and follows the process while that's being kept from passing a new target. With speed limits, it can also jump to the process when you change the target or a limit, and follows one that's being slowed to a limit. |
 | `noise()`, `observer_speed` | The readings' measured noise, and the speed that it allows. |
 | `load_changes()`, `take_load_changes()` | The log. Each entry has `start` and `end` samples, and the push `before` and `after`. It grows until you take it. It can miss a change that a wrong strength could explain. |
 | `sample_count` | How many updates were accepted. They're numbered from 0. |
 | `has_started_over` | Whether an estimate has ever overflowed. That update holds its command, and the controller starts afresh from it, keeping its log. No input is known to do this. |
+
+### Limiting the speed
+This winch lifts 30 m on a rope that's rated for 1 m/s, and creeps for the last metre.
+
+```stet
+import control/adrc { Controller, Settings }
+
+fn main() {
+  var winch = Controller(Settings {
+    order: 2,
+    input_strength: 0.04,
+    sample_period: 0.002,
+    response_speed: 4.0,
+    observer_speed: 40.0,
+    min_observer_speed: 10.0,
+    min_command: 0.0,
+    max_command: 600.0,
+    initial_command: 196.2,
+    max_rise_rate: 1.0,
+    max_fall_rate: 0.5,
+  })
+
+  var height = 0.0, speed = 0.0
+  for sample in 1..=20_000 {
+    if height > 29.0 { winch.set_speed_limits(max_rise_rate: 0.2, max_fall_rate: 0.5) }
+    newtons = winch.update(target: 30.0, reading: height)
+
+    // This stands in for the hook.
+    speed += 0.002 * 0.04 * (newtons - 196.2)
+    height += 0.002 * speed
+    if sample == 10_000 or sample == 15_750 {
+      Console.print("{speed.to_fixed(2)} m/s, with a limit of {winch.settings.max_rise_rate}")
+    }
+  }
+}
+```
+It prints `1.00 m/s, with a limit of 1` and `0.20 m/s, with a limit of 0.2`. Slowing is smooth, so it takes time: this winch needs about 2 s, and goes 0.4 m farther than it would have at the new limit.
+
+**The limits are no safety brake.** The controller only acts on what it has estimated, with the push that the actuator has left. If too much speed could hurt someone or break something, fit a brake or a cutout that works without it. Here's how far a process can go over a limit, on the winch above (with a rate limit of 2000 N/s) and an oven like the first example's, limited to 0.1 °C a second.
+
+| Cause | How far over |
+|-|-|
+| None: an exact strength, a perfect sensor and a steady load | Under 1%. |
+| A rough strength | Under 5% on a move from rest. When the process turns round, the error goes by the speed that it had, so it can be many times a limit that's much lower than that speed. It's worst at order 1, where an input that's twice as strong can turn back nearly as fast as it was going, and under a load that leaves little to spare. |
+| Noise | About as much as it shakes the speed at rest, however low the limit. The winch reaches 1.015 m/s with 1 mm of noise, and 1.04 with 5 mm, or 1.1 at twice the strength. |
+| A sudden load change | All that it adds before it's found and canceled, however low the limit. Dropping 100 N takes the winch to 1.2 m/s, and it's back within 1% in 0.3 s. At twice the strength, it reaches 1.3. Shutting a door that took 500 W takes the oven to nearly 1 °C a second, and it's over its limit for 20 s. A rough strength can add a swing the other way, and it all gets much worse with each order. |
+| A load that the actuator can't hold | There's no bound. |
 
 ### Choosing `strength_tolerance`
 While the command is swinging, a wrong strength looks just like a load change, so the log leaves out whatever a strength within the tolerance could explain. Give the smallest factor that you're sure of, over every load that the machine carries. If the real strength could be from `low` to `high`, that's the larger of `high / input_strength` and `input_strength / low`. A strength that's known to 10% either way needs about 1.1, or 1.12 to cover 0.9 times.
@@ -77,8 +127,9 @@ For any settings, targets and readings, in real floating-point arithmetic:
 - Logged load changes never overlap, even with ones that you've already taken. Each ends on the sample whose update logged it, and starts on an earlier one that happened. No update loses or alters one.
 - A target or a reading that's NaN or infinite is refused, and a refused update changes nothing.
 - `strength_tolerance` changes nothing but the log: two controllers that differ only in it give the very same commands and estimates. One that isn't from 1 to 10 is refused.
+- No speed limit that isn't above 0 is ever in force. `set_speed_limits` refuses those and no others, and never panics. A call that's refused, or that gives the limits in force, changes nothing at all. Any other sets both limits, and leaves the other settings, the command, the estimates, the log and the sample numbers as they were. Everything above still holds afterward.
 
-The proofs stop there. They don't say that a command is a good one, that the estimate is right, or that the right changes get logged.
+The proofs stop there. They don't say that a command is a good one, that the estimate is right, that the process keeps to a speed limit, or that the right changes get logged.
 
 ## What's checked on every update
 That the estimates are finite. If they aren't, the update holds its command and starts them over, which is why NaN can't get out. It's tested that the controller then recovers, and that inputs at the edges of what's accepted don't cause it.
@@ -90,6 +141,10 @@ Most of these run on simulated machines whose units, tuning, loads and noise are
 - **That a long move stops at its target,** at every order, under a load of up to 90% of the reach that's there from switch-on, and that the controller wasn't told of. A load that lands after the target was set is only tested on one winch.
 - **That a move to a new target stops there, whatever move it interrupts,** at every order, after a load of up to 90% of the reach has landed and been found. The target is one that half of the real brakes could stop at, and may be passed by 1% of the process's farthest distance from it, plus the small amount that NOTES.md gives. A stop that takes nearly all of the brakes, and one that's too late, are only tested on one winch. **Above order 3, a late stop can fling the process very far back.**
 - **That a withdrawn target isn't chased,** at orders 1 and 2, when limits or drag have held the process back.
+- **That no targets drive a process over a speed limit by 1%,** at every order, with an exact strength, a load of up to 95% of the reach and a rate limit as tight as above. The shaped target keeps to them too, unless it's with the process. The rule that limits the push is also tested alone, against random pushes, with loads of up to 99.9%.
+- **That a long move cruises within 1% of its limit and stops at its target,** at every order, with a rough strength, and that it also cruises against a spring. A process that a load has held back doesn't race, one that a load has carried off is slowed and ends at its target, and a new target with room to stop at isn't passed. Those loads are up to 60% of the reach, or 10% at orders 5 and 6 where the test waits for the target.
+- **That a process settles at each new speed limit,** at every order, that neither keeping to a limit nor changing one is logged, and that a step while cruising is logged as it is at rest. That slowing is smooth, that a slow target is followed as closely as ever, and noise while cruising, are only tested on fixed machines.
+- **That nothing changes if you set no speed limit:** every bit of every answer in 60 recorded runs is as it was before there were any.
 - **Which changes get logged:** at the default tolerance, on a process at rest, a step of 1.25 times the threshold or more is, once and promptly. One under the threshold, a knock, a drift or a long move isn't. Nor is noise, at orders 1 to 3. A step of 1.5 times the threshold is also logged just after a mild knock.
 - **That a step during a move is logged** if it's too large for the tolerance to explain, at tolerances of up to 1.08 (or 1 at orders 5 and 6), and at 1.1 on a winch and a gimbal. **That no move or limit is logged** while the strength is within any tolerance, at every order.
 - **That hitting a limit doesn't move the estimate or get logged,** at orders 1 to 4. With a wrong `input_strength`, the estimate includes that error's share of the command, and the log allows for it.
