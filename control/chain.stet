@@ -29,6 +29,13 @@ pub fn Chain.reading(self) -> F64 {
   reading
 }
 
+// How much the reading will change in the next sample, if the chain is driven by its own push.
+pub fn Chain.speed(self) -> F64 {
+  var speed = 0.0
+  for k in 0..@order { speed += reading_weights[@order][k] * @terms[k + 1] }
+  speed
+}
+
 pub fn Chain.minus(self, other: Chain) -> Chain {
   var difference = self
   for k in 0..=@order { difference.terms[k] -= other.terms[k] }

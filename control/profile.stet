@@ -70,7 +70,7 @@ pub fn Profile.rejoin_if_overrun(edit self, process: Chain, target: F64, pace: F
 // A path can be over a limit that has just been lowered. So can one that has been started again
 // from a process that's too fast, or that's nearing the limit more briskly than a path does.
 pub fn Profile.is_too_fast(self, limits: SpeedLimits) -> Bool {
-  speed = @path.terms[1]
+  speed = @path.speed()
   speed.abs() > speed_margin * limits.toward(speed)
 }
 

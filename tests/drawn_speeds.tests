@@ -45,9 +45,17 @@ pub fn timed_step(edit rig: Rig, target: F64) -> F64 {
 
 test "no targets drive a process or its path over a limit" (seed: u32) {
   set_time_limit(120s)
+  try_any_targets(seed, order: each(1..=6))
+}
+
+test "a path that's about to go over its limit jumps to the process in time" {
+  try_any_targets(seed: 10_000_000_016, order: 6)
+}
+
+fn try_any_targets(seed: Int, order: Int) {
   var rng = random.new(seed)
   way = rng.normal().sign()
-  var rig = limited_rig(edit rng, each(1..=6), way, slowest: 0.01, fastest: 100.0)
+  var rig = limited_rig(edit rng, order, way, slowest: 0.01, fastest: 100.0)
   var settings = copy rig.controller.settings
   reach = range_of(settings) / 2.0
   settings.initial_command += min(1.2 * rng.float(), 0.95) * rng.normal().sign() * reach
