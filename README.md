@@ -144,7 +144,7 @@ Most of these run on simulated machines whose units, tuning, loads and noise are
 - **That no targets drive a process over a speed limit by 1%,** at every order, with an exact strength, a load of up to 95% of the reach and a rate limit as tight as above. The shaped target keeps to them too, unless it's with the process. The rule that limits the push is also tested alone, against random pushes, with loads of up to 99.9%.
 - **That a long move cruises within 1% of its limit and stops at its target,** at every order, with a rough strength, and that it also cruises against a spring. A process that a load has held back doesn't race, one that a load has carried off is slowed and ends at its target, and a new target with room to stop at isn't passed. Those loads are up to 60% of the reach, or 10% at orders 5 and 6 where the test waits for the target.
 - **That a process settles at each new speed limit,** at every order, that neither keeping to a limit nor changing one is logged, and that a step while cruising is logged as it is at rest. That slowing is smooth, that a slow target is followed as closely as ever, and noise while cruising, are only tested on fixed machines.
-- **That nothing changes if you set no speed limit:** every bit of every answer in 60 recorded runs is as it was before there were any.
+- **That nothing changes if you set no speed limit:** in 60 recorded runs, every bit of the commands, the estimates and the shaped target, and the log's sample numbers, are as they were before there were any.
 - **Which changes get logged:** at the default tolerance, on a process at rest, a step of 1.25 times the threshold or more is, once and promptly. One under the threshold, a knock, a drift or a long move isn't. Nor is noise, at orders 1 to 3. A step of 1.5 times the threshold is also logged just after a mild knock.
 - **That a step during a move is logged** if it's too large for the tolerance to explain, at tolerances of up to 1.08 (or 1 at orders 5 and 6), and at 1.1 on a winch and a gimbal. **That no move or limit is logged** while the strength is within any tolerance, at every order.
 - **That hitting a limit doesn't move the estimate or get logged,** at orders 1 to 4. With a wrong `input_strength`, the estimate includes that error's share of the command, and the log allows for it.
