@@ -1,6 +1,6 @@
 # Notes
 ## Open questions
-- **Above order 2, may a stop be given up a little early?** Rule 13 is put before rule 10. The brakes are only used as far as the swing back is sure to stay within the speed limit, and that's judged with a margin. So a target that could only just be stopped at may be passed. With a rise limit of 5 and a fall limit of 0.2, the tests' usual machine needs a target about 12 ahead at order 5, where it could stop in 10.5 with no swing back. Smaller margins (the shares in control/governor.stet) let a few drawn runs go over a limit.
+- **What should happen to new command limits that the rate limit can't reach in one sample?** They're to apply from the next update, but a winch that's pulling 288 N, and may change by 4 N a sample, can't be at 250 by then. Either its size limit or its rate limit would break, so rule 1 is put first, and just those calls are refused, with `command_out_of_reach`. README.md shows how to bring a limit in over several samples. The controller could do that by itself, if a command may be outside the limits that I asked for meanwhile.
 
 ## Rules that must always hold
 1. A command is never outside my size limits, and never moves faster than my rate limit.
@@ -19,6 +19,9 @@
 14. Neither keeping to a speed limit nor changing one is logged as a load change, while my strength is within my tolerance.
 15. If I never set a speed limit, every answer is exactly as it was before there were any.
 16. Speed limits that are refused, or that are already in force, leave the controller as it was.
+17. Changing the command's limits is never logged as a load change, while my strength is within my tolerance.
+18. If I never set the command's limits, or only give the ones in force, every answer is exactly as it was before they could be set.
+19. Command limits that are refused leave the controller as it was.
 
 ## Other rules that a user would notice
 The winch here is the one in tests/machines.tests, which has 600 N and logs changes of 60 N or more.
@@ -38,10 +41,12 @@ The winch here is the one in tests/machines.tests, which has 600 N and logs chan
 - A process that has been held back, or pushed off its target, returns no faster than its speed limit. One that a load carries over a limit is slowed promptly once the load is found.
 - New speed limits apply from the next update, to the move that's under way. A process that's now too fast slows smoothly, so one that's still speeding up can pass a lower limit before it settles there.
 - A long move reaches its speed limit just as soon however far its target is. A limit that's a few times a move's own top speed can slow it a little, and above order 3, even a distant one can soften a violent stop.
+- Above order 2, a stop may be given up a little early for the sake of a speed limit, since the swing back is judged with a margin. With a rise limit of 5 and a fall limit of 0.2, the tests' usual machine needs a target about 12 ahead at order 5, where it could stop in 10.5.
 - At order 2, a very low limit for the way back softens the last of a hard stop, which adds to how far a very near target can be passed.
 - A process that's behind a cruising path stays behind it, so `shaped_target()` reaches the target first. One that a load has carried ahead of its path slows, or turns back, to meet it.
 - While a load drifts, a cruise is off its limit at first. It's slow if the load grows against it: by 2% for the tests' heater. That's made up for after two to four of the observer's settling times.
 - Above order 4, a heavy load step can fling a process so far that its return at a low speed limit takes almost for ever.
+- New command limits apply from the next update, to the move that's under way. The smallest change that's logged, and the jitter that's allowed, keep the sizes that they had when the controller was made.
 - Above order 1, a tight rate limit also slows the recovery from a load, so that the command can keep up.
 - A process that's clamped while the command moves looks like a changing load. It can be logged as one, and can slow a fast observer.
 - Noise is whatever an observer at 3 times the top speed can't follow, averaged over about `20 / observer_speed` seconds. One wild reading slows the observer for a while. At order 1, so can a large step in the load, if `observer_speed * sample_period` is over 0.1.
