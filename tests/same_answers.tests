@@ -1,11 +1,16 @@
-// With no speed limit, every answer has to be just what it was before there were any.
+// A feature that isn't used has to leave every answer just as it was before that feature came.
 
-import random
+import adrc { BadSetting, Controller }
+import random { Rng }
 import ./drawn_moves { drawn_rig }
+import ./drawn_speeds { usual_speed }
 import ./machines { range_of, spread, usual_move }
 
 // Mixes every bit of every answer, from runs with jumps, ramps, loads and noise.
-fn fingerprint(order: Int) -> u64 {
+fn fingerprint_with(
+  order: Int,
+  before_update: fn(edit Controller, edit Rng) fails BadSetting,
+) -> u64 {
   var rng = random.new(order), hash: u64 = 0
   for _ in 0..10 {
     var rig = drawn_rig(edit rng, order), target = 0.0, slope = 0.0
@@ -23,6 +28,7 @@ fn fingerprint(order: Int) -> u64 {
       }
 
       target += slope
+      before_update(edit rig.controller, edit rng)
       rig.step(target)
       controller = rig.controller
       for answer in [
@@ -41,6 +47,10 @@ fn fingerprint(order: Int) -> u64 {
   hash
 }
 
+fn fingerprint(order: Int) -> u64 {
+  fingerprint_with(order, (_, _) => {})
+}
+
 test fingerprint {
   1 => 10809817081846337506
   2 => 11898283320406917390
@@ -48,4 +58,21 @@ test fingerprint {
   4 => 17715075508417609852
   5 => 12611110440151536491
   6 => 16807977005049952104
+}
+
+fn vary_speed_limits(edit controller: Controller, edit rng: Rng) {
+  if not rng.chance(0.003) { return }
+  rise = spread(edit rng, 0.03, 30.0) * usual_speed(controller.settings)
+  controller.set_speed_limits(rise, rise * spread(edit rng, 0.1, 10.0))
+}
+
+// These were recorded before the command's limits could be changed.
+const under_speed_limits: [u64; 6] = [
+  12501381293914839460, 621015558241447947, 11678493052126659514, 13606922557991506099,
+  5925792365936162877, 15720939235671306462,
+]
+
+test "the answers under speed limits are the recorded ones" {
+  order = each(1..=6)
+  expect fingerprint_with(order, vary_speed_limits) == under_speed_limits[order - 1]
 }
