@@ -39,6 +39,9 @@ pub type Controller {
 
   // Whether an estimate has ever overflowed, so that all of them had to be made afresh.
   pub readonly has_started_over: Bool = false,
+
+  // How much noise may shake the estimate, in the command's units. New limits don't change it.
+  allowed_jitter: F64,
   order: Order,
   actuator: Actuator,
   gauge: NoiseGauge,
@@ -76,6 +79,7 @@ pub fn Controller.new(settings: Settings) -> Controller fails BadSetting {
   Controller {
     settings,
     observer_speed: settings.observer_speed,
+    allowed_jitter: settings.jitter_share * settings.command_range(),
     order,
     actuator: Actuator(
       low: settings.min_command,
@@ -139,6 +143,9 @@ pub fn Controller.update(edit self, target: F64, reading: F64) -> F64 fails BadI
     @actuator.move_toward(wanted)
   } else {
     @start_over(reading / unit)
+
+    // The command is held, unless new limits have left it outside.
+    @actuator.move_toward(@command())
   }
 
   @command()
@@ -181,7 +188,20 @@ pub fn Controller.set_speed_limits(edit self, max_rise_rate: F64, max_fall_rate:
   @governor.set_limits(@settings.speed_limits(), @observer.estimate, pace, @actuator)
 }
 
-// The latest command.
+// Sets both of the command's limits, which apply from the next update. `settings` shows the ones in
+// force. Limits that the rate limit can't bring the command within by then are refused.
+pub fn Controller.set_command_limits(edit self, min_command: F64, max_command: F64)
+    fails BadSetting {
+  setup.check_command_range(min_command, max_command)
+  if not @actuator.can_reach(min_command, max_command) { fail :command_out_of_reach }
+  if min_command == @settings.min_command and max_command == @settings.max_command { return }
+
+  @settings.min_command = min_command
+  @settings.max_command = max_command
+  @actuator.set_limits(min_command, max_command)
+}
+
+// The latest command. New limits don't change it until the next update.
 pub fn Controller.command(self) -> F64 { @actuator.command }
 
 // The estimate of the hidden push, in the command's units. A command of minus this cancels it.
@@ -263,10 +283,9 @@ fn Controller.observe(edit self, reading: F64) {
   @sample_count = next_sample(@sample_count)
 }
 
-// The fastest observer speed in the user's range that keeps the jitter within its share.
+// The fastest observer speed in the user's range that keeps the jitter to what's allowed.
 fn Controller.speed_in_noise(self) -> F64 {
-  jitter = @settings.jitter_share * @settings.command_range()
-  speed = speed_for_jitter(@order, @gauge.deviation(), jitter) / @settings.sample_period
+  speed = speed_for_jitter(@order, @gauge.deviation(), @allowed_jitter) / @settings.sample_period
   speed.max_ignoring_nan(@settings.min_observer_speed).min_ignoring_nan(@settings.observer_speed)
 }
 

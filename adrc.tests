@@ -34,3 +34,12 @@ test "a controller whose estimates overflow holds its command, and then works as
   expect rig.process.output().is_near(2.0, 1e-6)
   expect rig.controller.load_changes().map(change => change.start / 100) == [15, 35]
 }
+
+test "a command that's held after an overflow still keeps to new limits" {
+  var rig = Rig(usual_settings(2))
+  rig.run(target: 0.0, samples: 10)
+  rig.controller.set_command_limits(0.25, 1.0)
+  rig.controller.spoil(each(Part.all), F64.nan())
+  rig.step(target: 0.0)
+  expect rig.controller.command() == 0.25 and rig.controller.has_started_over
+}

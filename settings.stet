@@ -35,10 +35,10 @@ pub data Settings {
   initial_command: F64 = 0.0,
 
   // How much noise may shake the estimate of the disturbance before the observer is slowed. It's a
-  // standard deviation, as a share of the command's range.
+  // standard deviation, as a share of the command's range at switch-on.
   jitter_share: F64 = 0.01,
 
-  // The smallest load change that's logged, as a share of the command's range.
+  // The smallest load change that's logged, as a share of the command's range at switch-on.
   load_change_share: F64 = 0.1,
 
   // The factor by which the real strength may be larger or smaller than input_strength. It can be
@@ -50,22 +50,23 @@ pub data Settings {
   max_fall_rate: F64 = F64.infinity(),
 }
 
-pub table BadSetting | message: Str {
-  order              | "order must be from 1 to 6"
-  input_strength     | "input_strength must be finite, and not 0"
-  sample_period      | "sample_period must be finite and above 0"
-  response_speed     | "response_speed must be finite and above 0"
-  observer_speed     | "observer_speed must be finite and above 0"
-  min_observer_speed | "min_observer_speed must be above 0, and at most observer_speed"
-  command_range      | "min_command must be below max_command, and both must be within 1e100 of 0"
-  max_command_rate   | "max_command_rate must let the command move"
-  initial_command    | "initial_command must be from min_command to max_command"
-  jitter_share       | "jitter_share must be finite and above 0"
-  load_change_share  | "load_change_share must be finite and above 0"
-  strength_tolerance | "strength_tolerance must be from 1 to 10"
-  out_of_scale       | "a speed or input_strength is too extreme for this order and sample_period"
-  max_rise_rate      | "max_rise_rate must be above 0"
-  max_fall_rate      | "max_fall_rate must be above 0"
+pub table BadSetting   | message: Str {
+  order                | "order must be from 1 to 6"
+  input_strength       | "input_strength must be finite, and not 0"
+  sample_period        | "sample_period must be finite and above 0"
+  response_speed       | "response_speed must be finite and above 0"
+  observer_speed       | "observer_speed must be finite and above 0"
+  min_observer_speed   | "min_observer_speed must be above 0, and at most observer_speed"
+  command_range        | "min_command must be below max_command, and both must be within 1e100 of 0"
+  max_command_rate     | "max_command_rate must let the command move"
+  initial_command      | "initial_command must be from min_command to max_command"
+  jitter_share         | "jitter_share must be finite and above 0"
+  load_change_share    | "load_change_share must be finite and above 0"
+  strength_tolerance   | "strength_tolerance must be from 1 to 10"
+  out_of_scale         | "a speed or input_strength is too extreme for this order and sample_period"
+  max_rise_rate        | "max_rise_rate must be above 0"
+  max_fall_rate        | "max_fall_rate must be above 0"
+  command_out_of_reach | "max_command_rate must let the command reach its new limits in one sample"
 }
 
 pub BadSetting is Shown {
@@ -83,10 +84,7 @@ internal fn Settings.check(self) fails BadSetting {
   if not is_positive(@response_speed) { fail :response_speed }
   if not is_positive(@observer_speed) { fail :observer_speed }
   if not (0.0 < @min_observer_speed <= @observer_speed) { fail :min_observer_speed }
-  if not (is_in_scale(@min_command) and is_in_scale(@max_command) and @min_command < @max_command) {
-    fail :command_range
-  }
-
+  check_command_range(@min_command, @max_command)
   if not (@max_command_step() > 0.0) { fail :max_command_rate }
   if not (@min_command <= @initial_command <= @max_command) { fail :initial_command }
   if not is_positive(@jitter_share) { fail :jitter_share }
@@ -98,6 +96,12 @@ internal fn Settings.check(self) fails BadSetting {
   smallest_gain = @pace(slowest).powi(@order + 1)
   if not (is_usable_factor(@reading_unit()) and is_usable_factor(smallest_gain)) {
     fail :out_of_scale
+  }
+}
+
+internal fn check_command_range(min_command: F64, max_command: F64) fails BadSetting {
+  if not (is_in_scale(min_command) and is_in_scale(max_command) and min_command < max_command) {
+    fail :command_range
   }
 }
 

@@ -12,15 +12,35 @@ pub type Actuator {
 
   // The most that the command may change in one sample. It's infinite if there's no rate limit.
   pub readonly max_step: F64,
+
+  // It's what the process is really being given, so it can be outside limits that have just been
+  // set.
   pub readonly command: F64,
 }
-  claim @low.is_finite() and @high.is_finite() and @max_step > 0.0
-  claim @low <= @command <= @high
+  claim @low.is_finite() and @high.is_finite() and @command.is_finite()
+  claim @low <= @high and @max_step > 0.0
+  claim @can_reach(@low, @high)
 
 pub fn Actuator.new(low: F64, high: F64, max_step: F64, command: F64) -> Actuator {
   require low.is_finite(), high.is_finite(), max_step > 0.0, low <= command <= high
 
   Actuator { low, high, max_step, command }
+}
+
+// Whether the next command can be within these limits, without breaking the rate limit.
+pub fn Actuator.can_reach(self, low: F64, high: F64) -> Bool {
+  // Rounding can make a sum and a difference disagree, and the rate limit has to hold by both.
+  low <= @command + @max_step
+    and low - @command <= @max_step
+    and high >= @command - @max_step
+    and @command - high <= @max_step
+}
+
+pub fn Actuator.set_limits(edit self, low: F64, high: F64) {
+  require low.is_finite(), high.is_finite(), low <= high, @can_reach(low, high)
+
+  @low = low
+  @high = high
 }
 
 // What's left, in both directions, for moving the process once a disturbance has been canceled.
@@ -50,7 +70,11 @@ pub fn Actuator.move_toward(edit self, wanted: F64) {
   require not wanted.is_nan()
 
   claim old @command - @max_step <= @command <= old @command + @max_step
-  claim old @command <= @command <= wanted or wanted <= @command <= old @command
+  claim @low <= @command <= @high
+
+  // It only moves away from the wanted command, or past it, as far as new limits make it.
+  spec start = (old @command).clamp(old @low, old @high)
+  claim start <= @command <= wanted or wanted <= @command <= start
   claim identical(self, Actuator { ..old self, command: @command })
 
   // A command that's inside the limits is passed on as it is.

@@ -76,3 +76,13 @@ test "the answers under speed limits are the recorded ones" {
   order = each(1..=6)
   expect fingerprint_with(order, vary_speed_limits) == under_speed_limits[order - 1]
 }
+
+test "they still are if the command's limits in force are set before every update" {
+  order = each(1..=6)
+  answers = fingerprint_with(order, (controller, rng) => {
+    vary_speed_limits(edit controller, edit rng)
+    controller.set_command_limits(controller.settings.min_command, controller.settings.max_command)
+  })
+
+  expect answers == under_speed_limits[order - 1]
+}
