@@ -47,6 +47,9 @@ The winch here is the one in tests/machines.tests, which has 600 N and logs chan
 - While a load drifts, a cruise is off its limit at first. It's slow if the load grows against it: by 2% for the tests' heater. That's made up for after two to four of the observer's settling times.
 - Above order 4, a heavy load step can fling a process so far that its return at a low speed limit takes almost for ever.
 - New command limits apply from the next update, to the move that's under way. The smallest change that's logged, and the jitter that's allowed, keep the sizes that they had when the controller was made.
+- New command limits interrupt a move as a new target does, with the same hard braking if it's in danger, and the same fling above order 3. A process that they can't stop passes its target, and comes back.
+- If the old limits held the process well behind its path, and the new ones give it more room, the path starts again from the process.
+- Command limits that can't hold the load are accepted, and the load then carries the process off.
 - Above order 1, a tight rate limit also slows the recovery from a load, so that the command can keep up.
 - A process that's clamped while the command moves looks like a changing load. It can be logged as one, and can slow a fast observer.
 - Noise is whatever an observer at 3 times the top speed can't follow, averaged over about `20 / observer_speed` seconds. One wild reading slows the observer for a while. At order 1, so can a large step in the load, if `observer_speed * sample_period` is over 0.1.

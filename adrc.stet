@@ -198,7 +198,18 @@ pub fn Controller.set_command_limits(edit self, min_command: F64, max_command: F
 
   @settings.min_command = min_command
   @settings.max_command = max_command
+  before = @actuator
   @actuator.set_limits(min_command, max_command)
+
+  // The move that's under way is planned again.
+  estimate = @observer.estimate
+  pace = @settings.pace(@settings.response_speed)
+  if @profile.would_leap(estimate, pace, before, after: @actuator) {
+    @profile.rejoin(estimate, @command() + @disturbance())
+  }
+
+  @profile.fit_to(@actuator, @disturbance())
+  @approach.note_new_limits(estimate, pace, @actuator)
 }
 
 // The latest command. New limits don't change it until the next update.

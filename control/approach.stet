@@ -24,7 +24,8 @@ const braking_margin = 4.0
 const farthest_fling = 1e13
 
 pub type Approach {
-  // Whether the target has changed during a move, and the process hasn't yet arrived.
+  // Whether the target or the command's limits have changed during a move, and the process hasn't
+  // yet arrived.
   pub readonly is_interruption: Bool = false,
   target: Target = Target {},
   doubt: Doubt = Doubt {},
@@ -37,6 +38,16 @@ pub type Approach {
 pub fn Approach.new() -> Approach { Approach {} }
 
 pub fn Approach.start_at(edit self, reading: F64) { @target.position = reading }
+
+// A move that was begun with other limits is in the same danger as one begun for another target.
+pub fn Approach.note_new_limits(edit self, estimate: Chain, pace: F64, actuator: Actuator) {
+  var error = estimate
+  error.terms[0] -= @target.position
+
+  // A process that's at its target is left alone, or noise in its motion would set off the brakes.
+  gentle_push = gentle_share * actuator.spare(estimate.push()).push
+  if not is_within(error, 0, 0, pace, gentle_push) { @is_interruption = true }
+}
 
 // Returns the push that the process needs, or none if it can follow its path.
 pub fn Approach.steer(

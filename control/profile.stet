@@ -1,5 +1,6 @@
 // Turns jumps in the target into a smooth path that the actuator can follow.
 
+import ./actuator { Actuator }
 import ./chain { Chain, Order }
 import ./feedback { Budget }
 import ./speed { SpeedLimits, between, pace_to_limit }
@@ -42,21 +43,23 @@ pub fn Profile.note_interruption(edit self) {
   if @path.order > 2 { @promised_push = 0.0 }
 }
 
+// Gives up any push, in use or promised, that an actuator's new limits have no room for.
+pub fn Profile.fit_to(edit self, actuator: Actuator, disturbance: F64) {
+  @path.terms[@path.order] = actuator.within_room(@path.push(), disturbance)
+  @promised_push = min(@promised_push, actuator.room(-@path.terms[1], disturbance))
+}
+
 // A path can run far ahead of a process that's held back by its limits. If the target is then
 // brought nearer, the path would lead the process on past it, so it starts again from the process.
 pub fn Profile.rejoin_if_overrun(edit self, process: Chain, target: F64, pace: F64, spare: Budget) {
-  order = @path.order
   position = process.terms[0]
   overrun = @overrun(position, target)
-
-  // A gap this wide between the process and its path takes all of the spare push to correct.
-  slack = spare.push / pace.powi(order)
-
-  // A process that's running away from its path needs the correction's brakes, which are stronger.
-  is_running_away = order > 1 and process.terms[1] * @heading < -slack * pace
+  slack = @slack(pace, spare)
 
   // A path that has overflowed is left for the controller to notice and report.
-  if overrun.is_finite() and overrun * @heading > slack and not is_running_away {
+  if overrun.is_finite()
+      and overrun * @heading > slack
+      and not is_running_away(process, @heading, slack * pace) {
     @rejoin(process, push: 0.0)
   }
 
@@ -65,6 +68,29 @@ pub fn Profile.rejoin_if_overrun(edit self, process: Chain, target: F64, pace: F
   } else if overrun.abs() <= slack {
     @heading = (target - position).sign()
   }
+}
+
+// Whether a process that has been held well behind its path would leap after it, with the room that
+// new limits give it.
+pub fn Profile.would_leap(
+  self,
+  process: Chain,
+  pace: F64,
+  before: Actuator,
+  after: Actuator,
+) -> Bool {
+  gap = @path.terms[0] - process.terms[0]
+  slack = @slack(pace, before.spare(process.push()))
+  is_freed = after.room(gap, process.push()) > before.room(gap, process.push())
+  is_freed and gap.abs() > slack and not is_running_away(process, gap.sign(), slack * pace)
+}
+
+// A gap this wide between the process and its path takes all of the spare push to correct.
+fn Profile.slack(self, pace: F64, spare: Budget) -> F64 { spare.push / pace.powi(@path.order) }
+
+// A process that's running away from its path needs the correction's brakes, which are stronger.
+fn is_running_away(process: Chain, heading: F64, least_speed: F64) -> Bool {
+  process.order > 1 and process.terms[1] * heading < -least_speed
 }
 
 // A path can be over a limit that has just been lowered. So can one that has been started again

@@ -1,0 +1,138 @@
+// Moves that are under way when the command's limits change.
+
+import adrc { Controller, Settings }
+import random { Rng }
+import ./drawn_interruptions { stopping_point }
+import ./drawn_moves { drawn_rig, response_samples }
+import ./held_back { heat }
+import ./machines { heater, range_of, spread, usual_move, winch }
+import ./rig { Rig, usual_settings }
+import ./trips { Trip, highest, lowest }
+
+// Sets limits as near to these as the rate limit allows, and returns whether they got there.
+pub fn edge_limits_toward(edit controller: Controller, low: F64, high: F64) -> ignorable Bool {
+  step = 0.99 * controller.settings.max_command_rate * controller.settings.sample_period
+  command = controller.command()
+  controller.set_command_limits(min(low, command + step), max(high, command - step))
+  controller.settings.min_command == low and controller.settings.max_command == high
+}
+
+test "a winch whose limits narrow during a move keeps to its path, and stops at its target" {
+  var trip = Trip(winch, strength_ratio: each(1.0, 0.5, 2.0))
+  (target, low, high) =
+    each((30.0, 0.0, 210.0), (30.0, 0.0, 250.0), (30.0, 120.0, 250.0), (-30.0, 0.0, 270.0))
+  trip.run(target, until: each(0.3, 1.0, 3.0))
+  while trip.is_before(40.0) {
+    edge_limits_toward(edit trip.rig.controller, low, high)
+    trip.step(target)
+    expect trip.rig.process.output().abs() <= 30.01
+    if trip.rig.process.gain == winch.input_strength {
+      expect trip.rig.controller.shaped_target().is_near(trip.rig.process.output(), 0.02)
+    }
+  }
+
+  expect trip.rig.process.output().is_near(target, 0.01)
+  expect trip.rig.controller.load_changes() == []
+}
+
+test "a lift that loses its pull, and not its brakes, still stops smoothly" {
+  var trip = Trip(Settings { ..winch, max_command_rate: F64.infinity() })
+  trip.run(target: 30.0, until: 3.0)
+  trip.rig.controller.set_command_limits(0.0, 210.0)
+  trip.run(target: 30.0, until: 15.0)
+  expect trip.largest_step() < 4.0 and lowest(trip.commands) > 100.0
+  expect trip.rig.process.output().is_near(30.0, 0.01)
+}
+
+test "a stalled oven doesn't leap after its path when it's given more power" {
+  settings = Settings {
+    ..heater,
+    initial_command: 0.0,
+    max_command: 100.0,
+    max_command_rate: each(5.0, 100.0),
+  }
+
+  var trip = Trip(settings, strength_ratio: each(0.5, 1.0, 2.0), start: 20.0)
+  heat(edit trip, target: 80.0, until: 2000.0)
+  trip.rig.controller.set_command_limits(0.0, 500.0)
+  heat(edit trip, target: 80.0, until: 2500.0)
+  expect every i in 20_000..25_000 { trip.commands[i].is_near(trip.commands[i - 1], 2.5) }
+  expect highest(trip.positions) < 80.01 and trip.rig.process.output().is_near(80.0, 0.01)
+  expect trip.rig.controller.load_changes().all(change => change.end < 20_000)
+}
+
+test "a winch that has sunk under too low a limit comes back, and doesn't pass its target" {
+  var trip = Trip(winch, strength_ratio: each(1.0, 0.5, 2.0))
+  target = each(0.0, 10.0)
+  trip.run(target, until: 1.0)
+  while trip.is_before(6.0) {
+    edge_limits_toward(edit trip.rig.controller, 0.0, 150.0)
+    trip.step(target)
+  }
+
+  expect trip.rig.process.state[1] < 0.0
+  trip.rig.controller.set_command_limits(0.0, 600.0)
+  trip.run(target, until: 40.0)
+  expect highest(trip.positions) < target + 0.01 and trip.rig.process.output().is_near(target, 1e-6)
+  expect trip.rig.controller.load_changes() == []
+}
+
+test "limits that keep changing don't set off the brakes of a noisy process at its target" {
+  var rig = Rig(usual_settings(each(1..=5)))
+  rig.noise = 1e-4
+  var undisturbed = copy rig
+  for sample in 0..2000 {
+    rig.controller.set_command_limits(-1.0, 1.0 + 0.01 * F64(sample % 7))
+    rig.step(target: 0.0)
+    undisturbed.step(target: 0.0)
+
+    // The path would follow a process that was being braked.
+    expect rig.controller.shaped_target() == undisturbed.controller.shaped_target()
+  }
+}
+
+test "command limits that are set before the first update steer as settings do" {
+  var late = Rig.held_at(winch, 5.0)
+  var early = Rig.held_at(Settings { ..winch, max_command: 250.0 }, 5.0)
+  late.controller.set_command_limits(0.0, 250.0)
+  expect late.run(target: 10.0, samples: 3000) == early.run(target: 10.0, samples: 3000)
+}
+
+// Limits that leave from `least` to `most` times the room that `initial_command` had on each side.
+pub fn drawn_limits(edit rng: Rng, settings: Settings, least: F64, most: F64) -> (F64, F64) {
+  reach = range_of(settings) / 2.0
+  below = spread(edit rng, least, most) * reach
+  above = spread(edit rng, least, most) * reach
+  (settings.initial_command - below, settings.initial_command + above)
+}
+
+test "any move ends at its target, and doesn't pass it if the new limits can stop it" (seed: u32) {
+  set_time_limit(120s)
+  order = each(1..=6)
+  var rng = random.new(seed), rig = drawn_rig(edit rng, order)
+  settings = rig.controller.settings
+  span = spread(edit rng, 2.0, 15.0)
+  way = rng.normal().sign()
+  move = usual_move(settings)
+  target = way * move * span.powi(order)
+  rig.run(target, response_samples(settings, rng.float() * F64(order + 1) * span))
+
+  most = if rng.chance(0.6) { 1.0 } else { spread(edit rng, 1.0, 8.0) }
+  (low, high) = drawn_limits(edit rng, settings, least: most / 8.0, most)
+  while not edge_limits_toward(edit rig.controller, low, high) { rig.step(target) }
+  can_stop = way * (target - stopping_point(rig, way)) > 0.0
+
+  // These are the margins that a new target gets in drawn_interruptions.tests.
+  var longest = 0.0, calm = 0
+  stay = response_samples(settings, 2.0 * span)
+  for _ in 0..response_samples(settings, 1000.0 * F64(order)) {
+    left = way * (target - rig.step(target))
+    longest = max(longest, left)
+    if can_stop { expect left > -0.01 * longest - 0.2 * move }
+    calm = if left.abs() < 1e-4 * target.abs() { calm + 1 } else { 0 }
+    if calm == stay { break }
+  }
+
+  expect calm == stay
+  expect rig.controller.load_changes() == []
+}
