@@ -83,6 +83,30 @@ fn set_wild_limits(edit controller: Controller, edit rng: Rng, decades: F64) {
   controller.set_speed_limits(any_of(edit rng, limits), any_of(edit rng, limits))
 }
 
+test "so do command limits of any scale, however often they change" (seed: u32) {
+  decades = each(3.0, 20.0, 110.0)
+  var rng = random.new(seed)
+  var controller = Controller(wild_settings(edit rng, decades)) catch _ { return }
+  var target = 0.0, reading = 0.0
+  for _ in 0..300 {
+    if rng.chance(0.05) { target = rng.normal() * magnitude(edit rng, decades) }
+    if rng.chance(0.05) { reading = rng.normal() * magnitude(edit rng, decades) }
+    if rng.chance(0.005) { set_wild_limits(edit controller, edit rng, decades) }
+    while rng.chance(0.4) { try_wild_range(edit controller, edit rng, decades) }
+    checked_update(edit controller, target, reading)
+  }
+}
+
+// An end of the range is often just where the command is, or as far as it can get in a sample.
+fn try_wild_range(edit controller: Controller, edit rng: Rng, decades: F64) {
+  command = controller.command()
+  step = controller.settings.max_command_rate * controller.settings.sample_period
+  far = magnitude(edit rng, decades)
+  ends = [-1e100, -far, 0.0, 5e-324, far, 1e100, command - step, command, command + step]
+  (one, other) = (any_of(edit rng, ends), any_of(edit rng, ends))
+  controller.set_command_limits(min(one, other), max(one, other)) catch _ {}
+}
+
 test "no estimate overflows, even at the edges of what's accepted" (seed: u32) {
   var rng = random.new(seed)
   order = each(1..=6)
@@ -106,7 +130,9 @@ test "no estimate overflows, even at the edges of what's accepted" (seed: u32) {
   restlessness = any_of(edit rng, [0.01, 0.1, 1.0])
   var target = 0.0, reading = 0.0
   has_limits = each(false, true)
+  has_new_ranges = each(false, true)
   for _ in 0..500 {
+    if has_new_ranges and rng.chance(0.1) { try_wild_range(edit controller, edit rng, 100.0) }
     if has_limits and rng.chance(0.1) { set_wild_limits(edit controller, edit rng, 100.0) }
     if rng.chance(restlessness) { target = any_of(edit rng, inputs) }
     if rng.chance(restlessness) { reading = any_of(edit rng, inputs) }
