@@ -53,6 +53,7 @@ pub type Controller {
 }
   claim @order == @settings.order
   claim @actuator.low == @settings.min_command and @actuator.high == @settings.max_command
+  claim -1e100 <= @settings.min_command < @settings.max_command <= 1e100
   claim @actuator.max_step == @settings.max_command_rate * @settings.sample_period
   claim @settings.min_observer_speed <= @observer_speed <= @settings.observer_speed
   claim @loads.sample_count == @sample_count
@@ -192,6 +193,40 @@ pub fn Controller.set_speed_limits(edit self, max_rise_rate: F64, max_fall_rate:
 // force. Limits that the rate limit can't bring the command within by then are refused.
 pub fn Controller.set_command_limits(edit self, min_command: F64, max_command: F64)
     fails BadSetting {
+  spec is_range = -1e100 <= min_command < max_command <= 1e100
+  spec is_same =
+    min_command == old @settings.min_command and max_command == old @settings.max_command
+  spec held = (old self).command()
+  spec max_step = old @settings.max_command_rate * old @settings.sample_period
+  spec can_rise_to = min_command <= held
+    or (min_command <= held + max_step and (min_command - held).abs() <= max_step)
+  spec can_fall_to = max_command >= held
+    or (max_command >= held - max_step and (max_command - held).abs() <= max_step)
+
+  claim never panics
+  claim succeeds == (is_range and can_rise_to and can_fall_to)
+  claim if not is_range { fails :command_range } else { succeeds or fails :command_out_of_reach }
+  claim if is_range and (min_command <= held <= max_command or max_step == F64.infinity()) {
+    succeeds
+  }
+
+  claim if is_same { succeeds }
+  claim if fails or is_same { identical(self, old self) }
+  claim if succeeds and not is_same {
+    identical(@settings, Settings { ..old @settings, min_command, max_command })
+  }
+
+  // The command, the estimates, the log and its threshold, the allowed jitter and the sample
+  // numbers all carry on.
+  claim identical(@command(), held)
+  claim identical(self, Controller {
+    ..old self,
+    settings: @settings,
+    actuator: @actuator,
+    profile: @profile,
+    approach: @approach,
+  })
+
   setup.check_command_range(min_command, max_command)
   if not @actuator.can_reach(min_command, max_command) { fail :command_out_of_reach }
   if min_command == @settings.min_command and max_command == @settings.max_command { return }

@@ -2,7 +2,11 @@
 
 import ./adrc { Controller, LoadChange, Settings }
 
-pub type Call = update(F64, F64) | set_speed_limits(F64, F64) | take_log
+pub type Call =
+  | update(F64, F64)
+  | set_speed_limits(F64, F64)
+  | set_command_limits(F64, F64)
+  | take_log
 
 // A change that has been taken from the log never overlaps one that's logged afterward.
 pub fn take_then_carry_on(edit controller: Controller, calls: [Call]) -> List<LoadChange> {
@@ -15,6 +19,9 @@ pub fn take_then_carry_on(edit controller: Controller, calls: [Call]) -> List<Lo
     match call {
       :update(target, reading) => _ = controller.update(target, reading) catch _ { continue }
       :set_speed_limits(rise, fall) => controller.set_speed_limits(rise, fall) catch _ { continue }
+      :set_command_limits(low, high) => controller.set_command_limits(low, high) catch _ {
+        continue
+      }
       :take_log => _ = controller.take_load_changes()
     }
   }
@@ -53,6 +60,7 @@ pub fn run_with_two_tolerances(
         one.set_speed_limits(rise, fall) catch _ {}
         other.set_speed_limits(rise, fall) catch _ {}
       }
+      :set_command_limits(low, high) => limit_both_commands(edit one, edit other, low, high)
       :take_log => {
         _ = one.take_load_changes()
         _ = other.take_load_changes()
@@ -61,4 +69,12 @@ pub fn run_with_two_tolerances(
   }
 
   (one, other)
+}
+
+// This is proved by itself, since the loop above is too much for one search.
+fn limit_both_commands(edit one: Controller, edit other: Controller, low: F64, high: F64) {
+  claim if (old one).steers_like(old other) { one.steers_like(other) }
+
+  one.set_command_limits(low, high) catch _ {}
+  other.set_command_limits(low, high) catch _ {}
 }

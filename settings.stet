@@ -75,7 +75,7 @@ pub BadSetting is Shown {
 
 internal fn Settings.check(self) fails BadSetting {
   claim if succeeds { 1 <= @order <= max_order }
-  claim if succeeds { @min_command.is_finite() and @max_command.is_finite() }
+  claim if succeeds { -1e100 <= @min_command < @max_command <= 1e100 }
   claim if succeeds { @max_rise_rate > 0.0 and @max_fall_rate > 0.0 }
 
   if Order.of(@order) is none { fail :order }

@@ -29,11 +29,12 @@ pub fn Actuator.new(low: F64, high: F64, max_step: F64, command: F64) -> Actuato
 
 // Whether the next command can be within these limits, without breaking the rate limit.
 pub fn Actuator.can_reach(self, low: F64, high: F64) -> Bool {
+  if low <= @command <= high { return true }
+  nearest = if @command < low { low } else { high }
+
   // Rounding can make a sum and a difference disagree, and the rate limit has to hold by both.
-  low <= @command + @max_step
-    and low - @command <= @max_step
-    and high >= @command - @max_step
-    and @command - high <= @max_step
+  @command - @max_step <= nearest <= @command + @max_step
+    and (nearest - @command).abs() <= @max_step
 }
 
 pub fn Actuator.set_limits(edit self, low: F64, high: F64) {
