@@ -1,6 +1,7 @@
 # Notes
 ## Open questions
 - **What should happen to new command limits that the rate limit can't reach in one sample?** They're to apply from the next update, but a winch that's pulling 288 N, and may change by 4 N a sample, can't be at 250 by then. Either its size limit or its rate limit would break, so rule 1 is put first, and just those calls are refused, with `command_out_of_reach`. README.md shows how to bring a limit in over several samples. The controller could do that by itself, if a command may be outside the limits that I asked for meanwhile.
+- **Above order 2, may narrower command limits cost a speed limit?** A process that's gathering speed needs a push to stop doing so, and a deep cut can leave too little. The call is accepted, since the actuator has no more to give, so rule 13's "fixed limits" is read as covering the command's limits too. README.md says how far over it can go.
 
 ## Rules that must always hold
 1. A command is never outside my size limits, and never moves faster than my rate limit.
@@ -46,7 +47,7 @@ The winch here is the one in tests/machines.tests, which has 600 N and logs chan
 - A process that's behind a cruising path stays behind it, so `shaped_target()` reaches the target first. One that a load has carried ahead of its path slows, or turns back, to meet it.
 - While a load drifts, a cruise is off its limit at first. It's slow if the load grows against it: by 2% for the tests' heater. That's made up for after two to four of the observer's settling times.
 - Above order 4, a heavy load step can fling a process so far that its return at a low speed limit takes almost for ever.
-- New command limits apply from the next update, to the move that's under way. The smallest change that's logged, and the jitter that's allowed, keep the sizes that they had when the controller was made.
+- The smallest change that's logged, and the jitter that's allowed, are fixed when the controller is made, even if the command's limits are set before the first update.
 - New command limits interrupt a move as a new target does, with the same hard braking if it's in danger, and the same fling above order 3. A process that they can't stop passes its target, and comes back.
 - If the old limits held the process well behind its path, and the new ones give it more room, the path starts again from the process.
 - Command limits that can't hold the load are accepted, and the load then carries the process off.
@@ -57,4 +58,4 @@ The winch here is the one in tests/machines.tests, which has 600 N and logs chan
 - A load change starts at the sample where it was noticed, a little after it happened. It's logged one to four settling times later.
 - Changes within one settling time count as one. So do later ones, for up to four settling times, if the load may still be moving, and the entry then starts at the first. A knock that's over within one isn't logged, and nor is a slow drift.
 - A change isn't logged if a strength within `strength_tolerance` could explain it for those four settling times, or if it's under 8 times the noise in the estimate. One that's close to the threshold can go either way, and heavy noise or a very coarse sensor can cause false entries.
-- Friction and springs are part of the hidden push, so a quick change in them is logged like any other.
+- Friction and springs are part of the hidden push, so a quick change in them is logged like any other. That includes the losses of an oven that wider limits let heat quickly.

@@ -42,11 +42,11 @@ It prints `80.0 °C, against -300 W` and `load changed at 5020`. demo/main.stet 
 | `sample_period` | Seconds between updates. Keep it under `0.3 / response_speed`, or a rough strength can make the loop swing without end. |
 | `response_speed` | Radians per second. A small move takes about `(2 * order + 5) / response_speed` seconds, and a large one is slowed to fit the limits. |
 | `observer_speed`, `min_observer_speed` | The top and bottom of the observer's range. Try 8 and 2 times `response_speed`. If a lag in the sensor or actuator makes the loop ring, lower all three. |
-| `min_command`, `max_command` | The size limits. Keep them within what the actuator can really do, since the controller can't see a limit that it isn't told of. |
+| `min_command`, `max_command` | The size limits. Keep them within what the actuator can really do, since the controller can't see a limit that it isn't told of. They can be changed while running. See below. |
 | `max_command_rate` | The most that the command may change in a second. By default, there's no limit. |
 | `initial_command` | The command that's holding the process when you take over. It's 0 by default. |
-| `jitter_share` | How much noise may shake the estimated push before the observer slows, as a share of the command's range. It's 0.01 by default. |
-| `load_change_share` | The smallest load change to log, as a share of the command's range. It's 0.1 by default. |
+| `jitter_share` | How much noise may shake the estimated push before the observer slows, as a share of the command's range at switch-on. It's 0.01 by default. |
+| `load_change_share` | The smallest load change to log, as a share of the command's range at switch-on. It's 0.1 by default. |
 | `strength_tolerance` | The factor by which the real strength may be larger or smaller than `input_strength`, from 1 to 10. It's 2 by default, and only affects the log. See below. |
 | `max_rise_rate`, `max_fall_rate` | The speed limits: how fast the reading may grow, and shrink, in its own units a second. Each has to be above 0. By default they're infinite, which means no limit. See below. |
 
@@ -55,10 +55,11 @@ It prints `80.0 °C, against -300 W` and `load changed at 5020`. demo/main.stet 
 | `Controller(settings)` | A controller, or a `BadSetting` failure that names the setting. |
 | `update(target, reading)` | The next command, or a `BadInput` failure for a number that's NaN, infinite or too large to compute with. It takes 0.3 to 0.5 µs at order 2, and about 0.1 µs more with speed limits. |
 | `set_speed_limits(max_rise_rate, max_fall_rate)` | Sets both limits, from the next update. A bad one is a `BadSetting` failure that names it, and then neither changes. |
-| `settings` | The settings, with the speed limits that are now in force. |
-| `command()` | The latest command. Keep holding it if an update is refused. |
+| `set_command_limits(min_command, max_command)` | Sets both size limits, from the next update. It fails with the `BadSetting` `command_range` for a bad pair, or `command_out_of_reach` if the rate limit can't bring the command within them in one sample. Then nothing changes. |
+| `settings` | The settings, with the size limits and speed limits that are now in force. |
+| `command()` | The latest command. Keep holding it if an update is refused. New limits don't change it until an update is accepted. |
 | `disturbance()` | The estimated push, in the command's units. |
-| `shaped_target()` | How far the smooth path has got. It jumps back to the process if you withdraw a target that the process was far behind, and follows the process while that's being kept from passing a new target. With speed limits, it can also jump to the process when you change the target or a limit, and follows one that's being slowed to a limit. |
+| `shaped_target()` | How far the smooth path has got. It jumps back to the process if you withdraw a target that the process was far behind, or widen the limits that held it back, and follows the process while that's being kept from passing its target. With speed limits, it can also jump to the process when you change the target or a limit, and follows one that's being slowed to a limit. |
 | `noise()`, `observer_speed` | The readings' measured noise, and the speed that it allows. |
 | `load_changes()`, `take_load_changes()` | The log. Each entry has `start` and `end` samples, and the push `before` and `after`. It grows until you take it. It can miss a change that a wrong strength could explain. |
 | `sample_count` | How many updates were accepted. They're numbered from 0. |
@@ -111,6 +112,51 @@ It prints `1.00 m/s, with a limit of 1` and `0.20 m/s, with a limit of 0.2`. Slo
 | A sudden load change | All that it adds before it's found and canceled, however low the limit. Dropping 100 N takes the winch to 1.2 m/s, and it's back within 1% in 0.3 s. At twice the strength, it reaches 1.3. Shutting a door that took 500 W takes the oven to nearly 1 °C a second, and it's over its limit for 20 s. A rough strength can add a swing the other way, and it all gets much worse with each order. |
 | A load that the actuator can't hold | There's no bound. |
 
+### Changing the command's limits
+This winch's motor is hot from 0.5 s to 4 s, and is then only good for 250 N of its 600.
+
+```stet
+import control/adrc { Controller, Settings }
+
+fn main() {
+  var winch = Controller(Settings {
+    order: 2,
+    input_strength: 0.04,
+    sample_period: 0.002,
+    response_speed: 4.0,
+    observer_speed: 40.0,
+    min_observer_speed: 10.0,
+    min_command: 0.0,
+    max_command: 600.0,
+    max_command_rate: 2000.0,
+    initial_command: 196.2,
+  })
+
+  // This is how far the command can move in a sample, less a little for rounding.
+  step = 0.99 * winch.settings.max_command_rate * winch.settings.sample_period
+
+  var height = 0.0, speed = 0.0
+  for sample in 1..=5000 {
+    // A limit can only come down as fast as the command can.
+    allowed = if 250 < sample <= 2000 { 250.0 } else { 600.0 }
+    winch.set_command_limits(min_command: 0.0, max_command: max(allowed, winch.command() - step))
+    newtons = winch.update(target: 10.0, reading: height)
+
+    // This stands in for the hook.
+    speed += 0.002 * 0.04 * (newtons - 196.2)
+    height += 0.002 * speed
+    if sample == 250 or sample == 260 {
+      Console.print("{newtons.to_fixed(0)} N, with a limit of {winch.settings.max_command}")
+    }
+  }
+}
+```
+It prints `288 N, with a limit of 600` and `249 N, with a limit of 250`. The move is planned again on the new limits. The estimates, the log, the sample numbers, the rate limit and the speed limits carry on. The smallest change that's logged, and the jitter that's allowed, keep their sizes from switch-on, and `initial_command` needn't be within the new limits.
+
+**Limits that the command can't reach in one sample are refused,** since the next command would have to break either them or the rate limit. A plain `set_command_limits(0.0, 250.0)` works while this winch is pulling less than 254 N, and always works if there's no rate limit. Otherwise bring the limit in a step at a time, as above. To raise `min_command`, use `min(wanted, winch.command() + step)`.
+
+**Narrower limits can take away the brakes.** A process that they can't stop passes its target, and one whose load they can't hold is carried off. Above order 2, a process that's still gathering speed can also pass a speed limit. If half of the spare push is left, it stays within 1%. With a tenth left, it has reached 1.3 times its limit at order 3, and 11 times at order 6, and deeper cuts are far worse. Nor should you widen one side far beyond what you need: a move plans on at least 5% of the range, so with limits of 0 and 60,000 N, this winch overshoots.
+
 ### Choosing `strength_tolerance`
 While the command is swinging, a wrong strength looks just like a load change, so the log leaves out whatever a strength within the tolerance could explain. Give the smallest factor that you're sure of, over every load that the machine carries. If the real strength could be from `low` to `high`, that's the larger of `high / input_strength` and `input_strength / low`. A strength that's known to 10% either way needs about 1.1, or 1.12 to cover 0.9 times.
 - **Too small a tolerance can cause false entries,** since a move or a limit is then logged as a load change. Remember that a heavier payload usually weakens the input.
@@ -121,18 +167,19 @@ While the command is swinging, a wrong strength looks just like a load change, s
 ## What's proved
 For any settings, targets and readings, in real floating-point arithmetic:
 - Making a controller never panics. An update always ends, and never panics, short of running out of memory or counting 2^63 samples.
-- Each command is a finite number within the size limits, and between the previous command minus and plus `max_command_rate * sample_period`.
+- Each command is a finite number within the size limits in force, and between the previous command minus and plus `max_command_rate * sample_period`.
 - The observer is only ever told the command that was really returned, never the one that was wanted before the limits.
 - The observer's speed stays inside your range.
 - Logged load changes never overlap, even with ones that you've already taken. Each ends on the sample whose update logged it, and starts on an earlier one that happened. No update loses or alters one.
 - A target or a reading that's NaN or infinite is refused, and a refused update changes nothing.
 - `strength_tolerance` changes nothing but the log: two controllers that differ only in it give the very same commands and estimates. One that isn't from 1 to 10 is refused.
 - No speed limit that isn't above 0 is ever in force. `set_speed_limits` refuses those and no others, and never panics. A call that's refused, or that gives the limits in force, changes nothing at all. Any other sets both limits, and leaves the other settings, the command, the estimates, the log and the sample numbers as they were. Everything above still holds afterward.
+- `set_command_limits` never panics. It refuses a pair that isn't a rising range within 1e100 of 0, and one that the command is more than a sample's step away from, each by its name, and no others. A call that's refused, or that gives the limits in force, changes nothing at all. Any other sets both limits, and leaves the other settings, the command, the estimates, the log, the sample numbers, the smallest change to log and the allowed jitter as they were. Everything above still holds afterward.
 
 The proofs stop there. They don't say that a command is a good one, that the estimate is right, that the process keeps to a speed limit, or that the right changes get logged.
 
 ## What's checked on every update
-That the estimates are finite. If they aren't, the update holds its command and starts them over, which is why NaN can't get out. It's tested that the controller then recovers, and that inputs at the edges of what's accepted don't cause it.
+That the estimates are finite. If they aren't, the update holds its command, as nearly as any new limits allow, and starts them over, which is why NaN can't get out. It's tested that the controller then recovers, and that inputs at the edges of what's accepted don't cause it.
 
 ## What's only tested
 Most of these run on simulated machines whose units, tuning, loads and noise are drawn at random, with an observer 5 to 10 times as fast as the response.
@@ -145,6 +192,9 @@ Most of these run on simulated machines whose units, tuning, loads and noise are
 - **That a long move cruises within 1% of its limit and stops at its target,** at every order, with a rough strength, and that it also cruises against a spring. A process that a load has held back doesn't race, one that a load has carried off is slowed and ends at its target, and a new target with room to stop at isn't passed. Those loads are up to 60% of the reach, or 10% at orders 5 and 6 where the test waits for the target.
 - **That a process settles at each new speed limit,** at every order, that neither keeping to a limit nor changing one is logged, and that a step while cruising is logged as it is at rest. That slowing is smooth, that a slow target is followed as closely as ever, and noise while cruising, are only tested on fixed machines.
 - **That nothing changes if you set no speed limit:** in 60 recorded runs, every bit of the commands, the estimates and the shaped target, and the log's sample numbers, are as they were before there were any.
+- **That a move stops at its target when the command's limits change,** at every order, if half of the new brakes could stop it, with the margins that a new target gets. The new limits leave from an eighth to 8 times the room on each side.
+- **That changing the command's limits isn't logged,** at every order, even if they can't hold the load, and that a step in the load is logged just the same while they change. **That the speed limits still hold to 1%** is tested with as little as 1% of the room left at orders 1 and 2, and half of it above that.
+- **That nothing changes if you never change the command's limits:** those 60 runs, and 60 more under speed limits, are as they were before that could be done.
 - **Which changes get logged:** at the default tolerance, on a process at rest, a step of 1.25 times the threshold or more is, once and promptly. One under the threshold, a knock, a drift or a long move isn't. Nor is noise, at orders 1 to 3. A step of 1.5 times the threshold is also logged just after a mild knock.
 - **That a step during a move is logged** if it's too large for the tolerance to explain, at tolerances of up to 1.08 (or 1 at orders 5 and 6), and at 1.1 on a winch and a gimbal. **That no move or limit is logged** while the strength is within any tolerance, at every order.
 - **That hitting a limit doesn't move the estimate or get logged,** at orders 1 to 4. With a wrong `input_strength`, the estimate includes that error's share of the command, and the log allows for it.
