@@ -165,18 +165,19 @@ While the command is swinging, a wrong strength looks just like a load change, s
 - Whatever the tolerance, the log leaves out a change that's under the threshold, slow, brief, buried in noise or too soon after switch-on.
 
 ## What's proved
-For any settings, targets and readings, in real floating-point arithmetic:
+For any settings, targets and readings, however you change the limits, and in real floating-point arithmetic:
 - Making a controller never panics. An update always ends, and never panics, short of running out of memory or counting 2^63 samples.
-- Each command is a finite number within the size limits in force, and between the previous command minus and plus `max_command_rate * sample_period`.
+- Each command that an update returns is a finite number within the size limits in force, and differs from the last by at most `max_command_rate * sample_period`, apart from rounding. After you set new limits, `command()` can be outside them until an update is accepted.
 - The observer is only ever told the command that was really returned, never the one that was wanted before the limits.
 - The observer's speed stays inside your range.
 - Logged load changes never overlap, even with ones that you've already taken. Each ends on the sample whose update logged it, and starts on an earlier one that happened. No update loses or alters one.
 - A target or a reading that's NaN or infinite is refused, and a refused update changes nothing.
 - `strength_tolerance` changes nothing but the log: two controllers that differ only in it give the very same commands and estimates. One that isn't from 1 to 10 is refused.
-- No speed limit that isn't above 0 is ever in force. `set_speed_limits` refuses those and no others, and never panics. A call that's refused, or that gives the limits in force, changes nothing at all. Any other sets both limits, and leaves the other settings, the command, the estimates, the log and the sample numbers as they were. Everything above still holds afterward.
-- `set_command_limits` never panics. It refuses a pair that isn't a rising range within 1e100 of 0, and one that the command is more than a sample's step away from, each by its name, and no others. A call that's refused, or that gives the limits in force, changes nothing at all. Any other sets both limits, and leaves the other settings, the command, the estimates, the log, the sample numbers, the smallest change to log and the allowed jitter as they were. Everything above still holds afterward.
+- A speed limit is always above 0. `set_speed_limits` refuses any that isn't, and accepts all others.
+- `set_command_limits` fails with `command_range` unless `min_command` is below `max_command` and both are within 1e100 of 0. It fails with `command_out_of_reach` if the rate limit can't bring the command within them in one sample. It accepts all other pairs.
+- Neither of those two calls panics. One that's refused, or that gives the limits in force, changes nothing at all. Any other sets both of its limits. It keeps the other settings, the command, the estimates, the log, the sample numbers, the smallest change to log and the allowed jitter.
 
-The proofs stop there. They don't say that a command is a good one, that the estimate is right, that the process keeps to a speed limit, or that the right changes get logged.
+The proofs stop there. They don't say that a command is a good one, that the estimate is right, that a move stops at its target or is planned well on new limits, that the process keeps to a speed limit, or that the right changes get logged. That a controller can be made from good settings, and that an update accepts ordinary numbers, are only tested too.
 
 ## What's checked on every update
 That the estimates are finite. If they aren't, the update holds its command, as nearly as any new limits allow, and starts them over, which is why NaN can't get out. It's tested that the controller then recovers, and that inputs at the edges of what's accepted don't cause it.
