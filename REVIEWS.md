@@ -45,3 +45,63 @@ These ran through a caller that isn't committed, and found nothing more.
 - Rule 5 at coarse sample periods, at every order.
 - A tiny or flickering change of limits against none, at every order, with rough strengths, drag and noise.
 - An oven whose supply keeps switching between 100 and 500 W, a winch that sinks and gets its power back, and one-way drives that start with nothing to spare, against drag or stiction.
+
+## 2027-01-09, a second look, at d305b6e
+The code hasn't changed since the review above, so its bugs are still open. This one looked at changing the speed limits, at imperfect sensors and at the log. The machines and the starting conditions are the same as above.
+
+### Bugs
+**1. Lowering the rise limit during a lift can throw the winch downward, faster than it was rising.**
+
+The input, after which `lowest(trip.positions)` is -3.75:
+```stet
+var trip = Trip(Settings { ..winch, max_command_rate: 200.0, max_rise_rate: 2.0 })
+trip.rig.noise = 0.001
+trip.run(target: 30.0, until: 2.0)
+trip.rig.controller.set_speed_limits(0.2, F64.infinity())
+trip.run(target: 30.0, until: 60.0)
+```
+The right answer is to slow from 1.8 m/s to 0.2, and keep rising. NOTES.md says that a process that's now too fast slows smoothly, and README.md says that noise costs about as much as it shakes the speed at rest, which is under 0.02 m/s here. The strength is exact, the target and the load never change, and the rate limit is within the range that README.md says is tested.
+
+Instead, the controller cuts its pull to 28 N, under a hook that weighs 196.2. The hook rises to 2.7 m, and then falls 6.5 m, at up to 4.2 m/s, to well below where it started. Nothing fails or is logged. With 20 other seeds for the noise, it fell every time, at 2.9 to 4.3 m/s.
+
+It doesn't need noise if the load is heavier. Each of these has a target of 300, and gets the same call at 2 s:
+
+| Rate limit, N/s | Load and `initial_command`, N | First rise limit | Noise | Height at the call, m | Lowest, m | Fastest fall, m/s |
+|-|-|-|-|-|-|-|
+| 200 | 400 | None | None | 3.5 | -24.5 | 12.2 |
+| 500 | 400 | None | 1 mm | 3.5 | -0.9 | 5.7 |
+| 500 | 500 | 5 | 5 mm | 3.9 | -31.3 | 11.3 |
+
+The first input is fine without the call, without the noise, with a limit of 0.2 from the start, with a fall limit of 0.5, or with the winch's usual 2000 N/s. The mirror image also happens: lowering the fall limit during a descent throws the hook upward at 3.8 m/s.
+
+It's worse at higher orders. Each of these is the usual machine, with an `initial_command` of 0.5 and a target of 1000, given a rise limit of 0.3 and no fall limit:
+- At order 3, with noise of 0.001, no rate limit and the call at 10 s, it turns back at 25 a second.
+- At order 5, with a perfect sensor, a rate limit of 2 and the call at 1 s, it's still under the new limit, at 0.15 a second. It then reaches 3.3, and is flung back to -1610. With that limit from the start, it just cruises.
+
+**2. With samples far apart and a strong input, a clean step of 4 times the threshold is never logged.** This one is minor.
+
+The input, after which the log is empty:
+```stet
+settings = Settings { ..heater, sample_period: 4.0, load_change_share: 0.02 }
+var trip = Trip(settings, strength_ratio: 2.0, start: 80.0)
+trip.run(target: 80.0, until: 1200.0)
+trip.rig.process.load -= 40.0
+trip.run(target: 80.0, until: 7200.0)
+```
+There should be one entry. The threshold is 10 W, and README.md says that a step of 1.25 times that is logged, on a process at rest at the default tolerance. The period and the strength are within its advice. NOTES.md lets noise hide a change, but this sensor is perfect.
+
+The estimate moves from -120 to -160 as it should, but steps of 13, 20, 30 and 40 W all go unlogged. One of 50 W is logged, and so are the smaller ones with an exact strength, or a period of 2. The winch misses steps of up to 4 times its threshold too, with the same share and strength, and a period of 0.07.
+
+### For the owner to decide
+- **A target that's corrected quickly isn't braked for.** The heater is holding 80 °C when its target is mistyped as 800, and is put back 15 s later, at 88.4. It carries on to 95.7, which is 7.4 more. Put back after 25 s, it only gains 1.4. NOTES.md gives this rule, but a slip of the hand is just when it applies.
+- **Under a tight rate limit, a late stop flings the process back at order 2 as well.** NOTES.md only warns of that above order 3. The winch, at 200 N/s, is 2 s into a lift to 30, at 2.5 m, when its target becomes 4.8. It stops at 4.86, and then falls to 0.44, at up to 3.1 m/s.
+- **The wilder one reading is, the farther the process goes.** This adds to the last review's item. The winch is holding 10 m, with speed limits of 1 and 0.5. One reading of 4294967295, as a failed 32-bit sensor might give, is accepted, and drops the hook 14 m at up to 12 m/s. README.md doesn't tell a caller to screen its readings.
+
+### What else was tried
+These ran through a caller that isn't committed, and found nothing more.
+- 30,000 drawn runs of the winch, the heater and the gimbal, with changes of target and of speed limits, noise, coarse sensors, drag, dry friction and tight rate limits, at strengths of 0.5 to 2. They looked for overshoot, never arriving and false log entries.
+- 12,000 drawn steps and moves at orders 1 to 4, with samples near and far apart. No step was logged twice or with the wrong sign, and no move was logged. Apart from bug 2, the misses were all under noise.
+- Pausing a lift with speed limits of 1e-6, and limits or a target that change at every sample.
+- A target that's wild for one sample, and "stop here" at full speed.
+- A sensor that gives NaN for 0.5 s or at every tenth sample, one that updates more slowly than the controller, and one whose zero is 1e9 m away.
+- A hook that's jammed and freed, overloaded, swaying, or moving at switch-on, and a gimbal that turns for 20 million samples.
