@@ -1,7 +1,11 @@
 // A new target and new command limits that come at about the same time.
 
-import ./machines { winch }
-import ./replanning { edge_limits_toward }
+import random { Rng }
+import ./drawn_interruptions { stopping_point }
+import ./drawn_moves { drawn_rig, response_samples }
+import ./machines { spread, usual_move, winch }
+import ./replanning { drawn_limits, edge_limits_toward }
+import ./rig { Rig }
 import ./trips { Trip, highest, lowest }
 
 // The winch sets off for a target, and is called back to 0 at 0.5 s. It gets these limits `delay`
@@ -42,4 +46,78 @@ test "a lift that's sent higher while it brakes, and loses its pull, doesn't dro
   }
 
   expect trip.rig.process.output().is_near(100.0, 0.01)
+}
+
+// Sets off on a move of `length`, and gets a new target and new limits within a few samples or a
+// few time constants of each other, in either order. Returns the new target.
+fn change_both(edit rig: Rig, edit rng: Rng, length: F64, duration: F64) -> F64 {
+  settings = rig.controller.settings
+  way = rng.normal().sign()
+
+  // A target that changes sooner than this counts as moving, and isn't braked for. See NOTES.md.
+  rig.run(way * length, response_samples(settings, 1.1 + rng.float().powi(2) * duration))
+
+  new_way = if rng.chance(0.7) { -way } else { way }
+  target = rig.process.output() + new_way * spread(edit rng, 0.003, 2.0) * length
+  most = if rng.chance(0.8) { 1.0 } else { spread(edit rng, 1.0, 8.0) }
+  (low, high) = drawn_limits(edit rng, settings, least: most / 8.0, most)
+  gap = if rng.chance(0.5) {
+    rng.below(3)
+  } else {
+    response_samples(settings, spread(edit rng, 0.3, 8.0))
+  }
+
+  meanwhile = if rng.chance(0.7) { target } else { way * length }
+  if meanwhile == target { rig.run(target, gap) }
+  while not edge_limits_toward(edit rig.controller, low, high) { rig.step(meanwhile) }
+  if meanwhile != target { rig.run(meanwhile, gap) }
+  target
+}
+
+fn try_both_changes(seed: Int, order: Int) {
+  var rng = random.new(seed), rig = drawn_rig(edit rng, order)
+  settings = rig.controller.settings
+  span = spread(edit rng, 2.0, 15.0)
+  length = span.powi(order) * usual_move(settings)
+  target = change_both(edit rig, edit rng, length, duration: F64(order + 1) * span)
+
+  move = max(usual_move(settings), usual_move(rig.controller.settings))
+  way = (target - rig.process.output()).sign()
+  distance = way * (target - rig.process.output())
+
+  // This gap, and the margins below, are what a new target gets in drawn_interruptions.tests.
+  can_stop = way * (target - stopping_point(rig, way)) > move
+
+  // A path turns round gently, and more so for a far target. Above order 2, a stop can fling it.
+  turn = way * (rig.process.output() - stopping_point(rig, -way))
+  farthest = if order <= 2 { 1.25 * distance + 5.0 * turn + 2.5 * move } else { F64.infinity() }
+
+  var longest = 0.0, calm = 0
+  stay = response_samples(settings, 2.0 * span)
+  for _ in 0..response_samples(settings, 1000.0 * F64(order)) {
+    left = way * (target - rig.step(target))
+    longest = max(longest, left)
+    if can_stop { expect -0.01 * longest - 0.2 * move < left < farthest }
+    calm = if left.abs() < 1e-4 * max(longest, length) { calm + 1 } else { 0 }
+    if calm == stay { break }
+  }
+
+  expect calm == stay
+  expect rig.controller.load_changes() == []
+}
+
+test "a move stops at its new target, however that and new limits fall together" (seed: u32) {
+  set_time_limit(120s)
+  try_both_changes(seed, order: each(1..=6))
+}
+
+test "it brakes in time when its limits narrow just after it was sent back" {
+  (order, seed) = each((4, 9340), (5, 2191), (6, 2191), (6, 22_984), (6, 27_601))
+  try_both_changes(seed, order)
+}
+
+// These runs are short, and few of them push harder than the new brakes, so there are more of them.
+test "at order 2, it doesn't go far the wrong way first" (seed: u32) {
+  set_time_limit(120s)
+  for i in 0..10 { try_both_changes(10 * Int(seed) + i, order: 2) }
 }
