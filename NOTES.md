@@ -1,7 +1,6 @@
 # Notes
 ## Open questions
-- **What should happen to new command limits that the rate limit can't reach in one sample?** They're to apply from the next update, but a winch that's pulling 288 N, and may change by 4 N a sample, can't be at 250 by then. Either its size limit or its rate limit would break, so rule 1 is put first, and just those calls are refused, with `command_out_of_reach`. README.md shows how to bring a limit in over several samples. The controller could do that by itself, if a command may be outside the limits that I asked for meanwhile.
-- **Above order 2, may narrower command limits cost a speed limit?** A process that's gathering speed needs a push to stop doing so, and a deep cut can leave too little. The call is accepted, since the actuator has no more to give, so rule 13's "fixed limits" is read as covering the command's limits too. README.md says how far over it can go.
+There are none.
 
 ## Rules that must always hold
 1. A command is never outside my size limits, and never moves faster than my rate limit.
@@ -23,6 +22,7 @@
 17. Changing the command's limits is never logged as a load change, while my strength is within my tolerance.
 18. If I never set the command's limits, or only give the ones in force, every answer is exactly as it was before they could be set.
 19. Command limits that are refused leave the controller as it was.
+20. However a new target and new command limits fall together in time, the move stops at that target if half of the new brakes could stop it, with the margins and exceptions below.
 
 ## Other rules that a user would notice
 The winch here is the one in tests/machines.tests, which has 600 N and logs changes of 60 N or more.
@@ -49,6 +49,9 @@ The winch here is the one in tests/machines.tests, which has 600 N and logs chan
 - Above order 4, a heavy load step can fling a process so far that its return at a low speed limit takes almost for ever.
 - The smallest change that's logged, and the jitter that's allowed, are fixed when the controller is made, even if the command's limits are set before the first update.
 - New command limits interrupt a move as a new target does, with the same hard braking if it's in danger, and the same fling above order 3. A process that they can't stop passes its target, and comes back.
+- At orders 2 and 3, a push away from the target that new limits couldn't take back is cut off at once, unless it's needed to stop. The process then turns round at a path's usual pace, so a far target can let it go several times as far as half of the brakes would.
+- New command limits that the rate limit can't reach in one sample are refused, since rule 1 comes first.
+- Above order 2, narrower command limits may cost a speed limit, so rule 13's "fixed limits" covers them too.
 - If the old limits held the process well behind its path, and the new ones give it more room, the path starts again from the process.
 - Command limits that can't hold the load are accepted, and the load then carries the process off.
 - Above order 1, a tight rate limit also slows the recovery from a load, so that the command can keep up.

@@ -19,6 +19,9 @@ const gentle_share = 0.125
 // Braking this many times as hard as a steady stop would leaves room for lag and a weak input.
 const braking_margin = 4.0
 
+// A stop that needs this share of the brakes can't be left to a path any longer.
+const late_share = 0.65
+
 // If a process gets this many times as far as it can be corrected from at full pace, the rounding
 // of its readings can make it run away.
 const farthest_fling = 1e13
@@ -27,6 +30,10 @@ pub type Approach {
   // Whether the target or the command's limits have changed during a move, and the process hasn't
   // yet arrived.
   pub readonly is_interruption: Bool = false,
+
+  // Whether the limits are among what has changed. The path may then have motion that was planned
+  // for the old ones, and that the new ones would take far too long to undo.
+  has_new_limits: Bool = false,
   target: Target = Target {},
   doubt: Doubt = Doubt {},
 
@@ -47,6 +54,7 @@ pub fn Approach.note_new_limits(edit self, estimate: Chain, pace: F64, actuator:
   // A process that's at its target is left alone, or noise in its motion would set off the brakes.
   gentle_push = gentle_share * actuator.spare(estimate.push()).push
   if not is_within(error, 0, 0, pace, gentle_push) { @is_interruption = true }
+  @has_new_limits = true
 }
 
 // Returns the push that the process needs, or none if it can follow its path.
@@ -64,6 +72,7 @@ pub fn Approach.steer(
   error.terms[error.order] += actuator.command
   has_arrived = is_within(error, 0, error.order - 1, pace, arrived_share * spare.push)
   @is_interruption = not has_arrived and (@is_interruption or target != @target.position)
+  @has_new_limits = @has_new_limits and @is_interruption
   @target.follow(target, pace)
   @doubt.follow(disturbance, error.push(), pace, has_arrived)
 
@@ -77,12 +86,20 @@ pub fn Approach.steer(
   brakes = Budget { ..spare, push: actuator.room(side, disturbance - side * @doubt.size(side)) }
 
   // A target that keeps moving runs into the process whenever it turns, which is no cause to brake.
-  is_closing_fast = not @target.is_moving and is_too_fast(error, pace, spare, brakes)
+  is_closing_fast = not @target.is_moving
+    and (is_too_fast(error, pace, spare, brakes) or @is_braking_late(error, pace, spare, brakes))
   if is_closing_fast or is_gathering_speed(error, pace, brakes) { @side = side }
-  if @side == 0.0 { return none }
+
+  // A push away from the target only has to be cut off, and then the path can take over again.
+  pull = actuator.room(-side, disturbance)
+  if @side == 0.0 and not @is_driven_away(error, pace, spare, pull) { return none }
 
   budget = Budget { ..spare, push: min(spare.push, brakes.push) }
-  side * direct_push(error, pace, budget, most: actuator.room(side, disturbance))
+  push = direct_push(error, pace, budget, most: actuator.room(side, disturbance))
+
+  // Above order 4, a correction's terms can add up to more than lopsided limits can take back.
+  is_capped = @has_new_limits and error.order > 4
+  side * if is_capped { max(push, -2.0 * brakes.push) } else { push }
 }
 
 // Whether none of these terms of an error takes more than this push to correct.
@@ -115,6 +132,37 @@ fn is_gathering_speed(error: Chain, top_pace: F64, brakes: Budget) -> Bool {
   }
 }
 
+// Whether new limits have left the process needing most of its brakes. Above order 2, that can
+// come before it's too fast.
+fn Approach.is_braking_late(
+  self,
+  error: Chain,
+  top_pace: F64,
+  spare: Budget,
+  brakes: Budget,
+) -> Bool {
+  @has_new_limits
+    and error.order > 2
+    and @side == 0.0
+    and needed_brakes(error, top_pace, feedback.correction_pace(error, top_pace, spare))
+      > late_share * brakes.push
+}
+
+// Whether the process is being pushed away from the target harder than new limits can pull it back,
+// and harder than a stop calls for. Above order 3, cutting that push short can fling the process.
+fn Approach.is_driven_away(self, error: Chain, top_pace: F64, spare: Budget, pull: F64) -> Bool {
+  if not (@has_new_limits and 2 <= error.order <= 3 and error.push() > pull) { return false }
+  pace = feedback.correction_pace(error, top_pace, spare)
+  error.push() > braking_margin * needed_brakes(error, top_pace, pace)
+}
+
+// The least steady push that keeps the process from passing the target, or 0 if a correction at
+// this pace will.
+fn needed_brakes(error: Chain, top_pace: F64, pace: F64) -> F64 {
+  if excess_speed(error, pace) == 0.0 { return 0.0 }
+  least_push(error, soonest: 0.5 / top_pace, latest: 16.0 / pace)
+}
+
 // The usual correction, with more braking if that alone might pass the target. The actuator can
 // brake with `most`.
 fn direct_push(error: Chain, top_pace: F64, budget: Budget, most: F64) -> F64 {
@@ -127,7 +175,7 @@ fn direct_push(error: Chain, top_pace: F64, budget: Budget, most: F64) -> F64 {
 
   // Above order 2, braking flings the process far back, so it's only done if it will work and the
   // process can be brought back.
-  least = least_push(error, soonest: 0.5 / top_pace, latest: 16.0 / pace)
+  least = needed_brakes(error, top_pace, pace)
   is_too_far = (top_pace / pace).powi(error.order) > farthest_fling
   if error.order > 2 and (least >= most or is_too_far) { return correction }
 
