@@ -20,9 +20,10 @@ There are none.
 15. If I never set a speed limit, every answer is exactly as it was before there were any.
 16. Speed limits that are refused, or that are already in force, leave the controller as it was.
 17. Changing the command's limits is never logged as a load change, while my strength is within my tolerance.
-18. If I never set the command's limits, or only give the ones in force, every answer is exactly as it was before they could be set.
+18. If I never set the command's limits, or only give the ones in force, being able to set them changes no answer.
 19. Command limits that are refused leave the controller as it was.
 20. However a new target and new command limits fall together in time, the move stops at that target if half of the new brakes could stop it, with the margins and exceptions below.
+21. With an exact strength and a steady load, lowering a speed limit in a long move never turns the process back, beyond what noise shakes it.
 
 ## Other rules that a user would notice
 The winch here is the one in tests/machines.tests, which has 600 N and logs changes of 60 N or more.
@@ -41,10 +42,11 @@ The winch here is the one in tests/machines.tests, which has 600 N and logs chan
 - A long move cruises within 2% of its speed limit, if the actuator can keep that up. A target that moves more slowly than the limit is followed as if there were none, and a faster one is followed at the limit.
 - A process that has been held back, or pushed off its target, returns no faster than its speed limit. One that a load carries over a limit is slowed promptly once the load is found.
 - New speed limits apply from the next update, to the move that's under way. A process that's now too fast slows smoothly, so one that's still speeding up can pass a lower limit before it settles there.
+- Slowing comes second to not turning back, so it takes longer under a tight rate limit or with little push to spare. A rough strength can still turn the process back, and so can a stop that flings it.
 - A long move reaches its speed limit just as soon however far its target is. A limit that's a few times a move's own top speed can slow it a little, and above order 3, even a distant one can soften a violent stop.
 - Above order 2, a stop may be given up a little early for the sake of a speed limit, since the swing back is judged with a margin. With a rise limit of 5 and a fall limit of 0.2, the tests' usual machine needs a target about 12 ahead at order 5, where it could stop in 10.5.
 - At order 2, a very low limit for the way back softens the last of a hard stop, which adds to how far a very near target can be passed.
-- A process that's behind a cruising path stays behind it, so `shaped_target()` reaches the target first. One that a load has carried ahead of its path slows, or turns back, to meet it.
+- A process that's behind a cruising path stays behind it, so `shaped_target()` reaches the target first. One that a load has carried ahead of its path slows, or turns back, to meet it, unless a speed limit was lowered in that move. Then the path jumps to the process.
 - While a load drifts, a cruise is off its limit at first. It's slow if the load grows against it: by 2% for the tests' heater. That's made up for after two to four of the observer's settling times.
 - Above order 4, a heavy load step can fling a process so far that its return at a low speed limit takes almost for ever.
 - The smallest change that's logged, and the jitter that's allowed, are fixed when the controller is made, even if the command's limits are set before the first update.

@@ -178,15 +178,21 @@ pub fn Controller.set_speed_limits(edit self, max_rise_rate: F64, max_fall_rate:
     return
   }
 
-  // A process that the old limits kept from its path would leap after it.
-  if @governor.is_holding {
-    @profile.rejoin(@observer.estimate, @command() + @disturbance())
-  }
-
+  is_lower = max_rise_rate < @settings.max_rise_rate or max_fall_rate < @settings.max_fall_rate
   @settings.max_rise_rate = max_rise_rate
   @settings.max_fall_rate = max_fall_rate
+  limits = @settings.speed_limits()
+  estimate = @observer.estimate
+
+  // A process that the old limits kept from its path would leap after it. One that's now too fast
+  // has to start slowing from the push that it really has.
+  if @governor.is_holding or @profile.is_too_fast(limits) {
+    @profile.rejoin(estimate, @command() + @disturbance())
+  }
+
   pace = @settings.pace(@settings.response_speed)
-  @governor.set_limits(@settings.speed_limits(), @observer.estimate, pace, @actuator)
+  if is_lower and @approach.is_under_way(estimate, pace, @actuator) { @governor.note_lower_limit() }
+  @governor.set_limits(limits, estimate, pace, @actuator)
 }
 
 // Sets both of the command's limits, which apply from the next update. `settings` shows the ones in
@@ -365,13 +371,17 @@ fn Controller.steer(edit self, target: F64) -> F64 {
 fn Controller.govern(edit self, wanted: F64, target: F64, pace: F64) -> F64 {
   limits = @governor.limits
   estimate = @observer.estimate
-  is_slowing = @profile.is_too_fast(limits)
-  push = @governor.limit(wanted, estimate, pace, @actuator, is_slowing)
 
-  // A path that's too fast follows the process until it has slowed.
+  // A path that's too fast follows the process until it has slowed, and takes over each push. So
+  // those pushes mustn't include a correction, which would pile up from one sample to the next.
+  is_slowing = @profile.is_too_fast(limits)
+  asked = if is_slowing { @profile.path.push() } else { wanted }
+  allowed = @governor.limit(asked, estimate, pace, @actuator, is_slowing)
+  push = @governor.keep_onward(allowed, @profile.path, target, estimate, pace, @actuator)
+
   is_astray =
     @approach.is_interruption and @profile.is_astray(estimate.terms[0], target, pace, limits)
-  if is_slowing or is_astray {
+  if is_slowing or is_astray or push != allowed {
     @profile.rejoin(estimate, @actuator.within_room(push, @disturbance()))
   }
 

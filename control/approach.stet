@@ -48,13 +48,16 @@ pub fn Approach.start_at(edit self, reading: F64) { @target.position = reading }
 
 // A move that was begun with other limits is in the same danger as one begun for another target.
 pub fn Approach.note_new_limits(edit self, estimate: Chain, pace: F64, actuator: Actuator) {
+  // A process that's at its target is left alone, or noise in its motion would set off the brakes.
+  if @is_under_way(estimate, pace, actuator) { @is_interruption = true }
+  @has_new_limits = true
+}
+
+// Whether the process is more than a gentle correction from the latest target.
+pub fn Approach.is_under_way(self, estimate: Chain, pace: F64, actuator: Actuator) -> Bool {
   var error = estimate
   error.terms[0] -= @target.position
-
-  // A process that's at its target is left alone, or noise in its motion would set off the brakes.
-  gentle_push = gentle_share * actuator.spare(estimate.push()).push
-  if not is_within(error, 0, 0, pace, gentle_push) { @is_interruption = true }
-  @has_new_limits = true
+  not is_within(error, 0, 0, pace, gentle_share * actuator.spare(estimate.push()).push)
 }
 
 // Returns the push that the process needs, or none if it can follow its path.

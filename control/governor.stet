@@ -28,6 +28,12 @@ pub type Governor {
 
   // How far past what the limits allow the push may be, so that a lower limit doesn't make it jump.
   leeway: F64 = 0.0,
+
+  // Whether a limit has been lowered in this move, so that slowing might turn the process back.
+  was_lowered: Bool = false,
+
+  // The direction in which that move is being kept going, or 0.
+  onward: F64 = 0.0,
 }
 
 pub fn Governor.new(order: Order, limits: SpeedLimits) -> Governor {
@@ -60,6 +66,8 @@ pub fn Governor.set_limits(
   @leeway += before - @allowed(push, estimate, pace, actuator)
 }
 
+pub fn Governor.note_lower_limit(edit self) { @was_lowered = true }
+
 // Returns the push that's nearest to the wanted one, and won't take the process over a limit.
 // `is_slowing` says that the wanted push is already bringing the process down to its limit.
 pub fn Governor.limit(
@@ -79,6 +87,36 @@ pub fn Governor.limit(
   if @is_holding { push + @leeway } else { wanted }
 }
 
+// Returns the push that's nearest to the wanted one, and won't turn back a move whose limit has
+// been lowered. It's as if the limit for the way back were 0.
+pub fn Governor.keep_onward(
+  edit self,
+  wanted: F64,
+  path: Chain,
+  target: F64,
+  estimate: Chain,
+  pace: F64,
+  actuator: Actuator,
+) -> F64 {
+  if not @was_lowered { return wanted }
+
+  // A path that's still heading away from its target has to turn round first.
+  gap = target - path.terms[0]
+  way = gap.sign()
+  speed = max(way * path.speed(), 0.0)
+  @onward = if speed > 0.0 or @onward == way { way } else { 0.0 }
+
+  // This mustn't get in the way of stopping at the target, so it fades out as that nears.
+  stopping_pace = F64(path.order + 1) * speed / gap.abs()
+  @was_lowered = stopping_pace < pace
+  if not @was_lowered { @onward = 0.0 }
+  if @onward == 0.0 or not wanted.is_finite() { return wanted }
+
+  still = SpeedLimits { up: 0.0, down: 0.0 }
+  brakes = most_push(estimate.minus(@drift.lag), -way, still, pace, actuator, stopping_pace)
+  way * max(way * wanted, way * @drift.lag.push() - brakes)
+}
+
 fn Governor.allowed(self, wanted: F64, estimate: Chain, pace: F64, actuator: Actuator) -> F64 {
   // A push that has overflowed is left for the controller to notice and report.
   if not wanted.is_finite() { return wanted }
@@ -96,6 +134,7 @@ fn most_push(
   limits: SpeedLimits,
   response_pace: F64,
   actuator: Actuator,
+  least_pace: F64 = 0.0,
 ) -> F64 {
   // At order 1, the push is the speed.
   order = process.order
@@ -109,7 +148,7 @@ fn most_push(
 
   // This is as stiff as the usual correction, so it can stand as rough a strength.
   top_pace = min(response_pace * F64(order) / F64(order - 1), 1.0)
-  pace = pace_to_limit(excess[..order], top_pace, budget)
+  pace = max(pace_to_limit(excess[..order], top_pace, budget), least_pace)
 
   // The last term is measured against what a critically damped approach would have it be. Only the
   // rate limit says how quickly that gap may close, so a distant limit leaves the push alone.

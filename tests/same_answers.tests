@@ -66,10 +66,10 @@ fn vary_speed_limits(edit controller: Controller, edit rng: Rng) {
   controller.set_speed_limits(rise, rise * spread(edit rng, 0.1, 10.0))
 }
 
-// These were recorded before the command's limits could be changed.
+// These were recorded without any call to set_command_limits.
 const under_speed_limits: [u64; 6] = [
-  12501381293914839460, 621015558241447947, 11678493052126659514, 13606922557991506099,
-  5925792365936162877, 15720939235671306462,
+  12042220082965823958, 2867348343784768866, 15511605157236209556, 1765936099160660477,
+  11746733889682914083, 12441828352684481864,
 ]
 
 test "the answers under speed limits are the recorded ones" {
