@@ -82,6 +82,48 @@ test "it's logged once with a rough strength too" (seed: u32) {
   expect (changes[0].after - changes[0].before) / step > 0.0
 }
 
+// A machine with a rough strength, whose samples are up to as far apart as README.md allows.
+fn coarse_rig(edit rng: Rng, order: Int) -> Rig {
+  var settings = copy drawn_rig(edit rng, order).controller.settings
+  settings.sample_period = spread(edit rng, 0.1, 0.25) / settings.response_speed
+  var rig = Rig(settings, drawn_strength_ratio(edit rng, order))
+  rig.rng = random.new(rng.below(1_000_000))
+  rig.process.load = -settings.initial_command
+  rig
+}
+
+test "it's logged however far apart samples are, even after a much larger one" (seed: u32) {
+  var rng = random.new(seed), rig = coarse_rig(edit rng, each(1..=6))
+  settings = rig.controller.settings
+  wait(edit rig, 2.5 + rng.float())
+  small = min(spread(edit rng, 1.25, 8.0) * threshold(settings), 0.2 * range_of(settings))
+  for size in [small, 0.2 * range_of(settings), small] {
+    happened = rig.controller.sample_count
+    step = size * if rig.process.load > -settings.initial_command { -1.0 } else { 1.0 }
+    rig.process.load += step
+    wait(edit rig, 12.0 + 10.0 * rng.float())
+
+    changes = rig.controller.take_load_changes()
+    expect changes.size == 1
+    expect 0 < changes[0].start - happened <= top_settling(settings) / 2
+    expect (changes[0].after - changes[0].before) / step > 0.0
+  }
+}
+
+test "bursts of noise between such samples still aren't" (seed: u32) {
+  var rng = random.new(seed), rig = coarse_rig(edit rng, each(1..=3))
+  settings = rig.controller.settings
+  wait(edit rig, 2.5)
+  for _ in 0..6 {
+    rig.noise = spread(edit rng, 0.1, 30.0) * noise_that_slows_to(settings, settings.observer_speed)
+    wait(edit rig, spread(edit rng, 0.1, 30.0))
+    rig.noise = 0.0
+    wait(edit rig, 10.0 * rng.float())
+  }
+
+  expect rig.controller.load_changes() == []
+}
+
 test "a step under the threshold isn't logged, even with a rough strength" (seed: u32) {
   order = each(1..=6)
   var rng = random.new(seed)
