@@ -62,5 +62,5 @@ The winch here is the one in tests/machines.tests, which has 600 N and logs chan
 - The observer's settling time is about `(2 * order + 5)` divided by its present speed, and a little more if samples are far apart. No load change is logged from the first two settling times.
 - A load change starts at the sample where it was noticed, a little after it happened. It's logged one to four settling times later.
 - Changes within one settling time count as one. So do later ones, for up to four settling times, if the load may still be moving, and the entry then starts at the first. A knock that's over within one isn't logged, and nor is a slow drift.
-- A change isn't logged if a strength within `strength_tolerance` could explain it for those four settling times, or if it's under 8 times the noise in the estimate. One that's close to the threshold can go either way, and heavy noise or a very coarse sensor can cause false entries.
+- A change isn't logged if a strength within `strength_tolerance` could explain it for those four settling times, or if it's under 8 times the noise in the estimate. For the log, that leaves out what the change itself, or an earlier logged one, added to `noise()`, but not what a knock or a wild reading did. A change that hid itself that way is logged after the four settling times, unless the loop is still ringing. One that's close to the threshold can go either way, and heavy noise or a very coarse sensor can cause false entries.
 - Friction and springs are part of the hidden push, so a quick change in them is logged like any other. That includes the losses of an oven that wider limits let heat quickly.

@@ -328,10 +328,16 @@ fn Controller.observe(edit self, reading: F64) {
   surprise = @observer.observe(gains, @command(), reading)
   @governor.watch(gains, pace, surprise)
 
-  speed = @observer_speed * @settings.sample_period
-  jitter = jitter_at_speed(@order, @gauge.deviation(), speed)
-  seen = Observation { pace, command: @command(), disturbance: @disturbance(), jitter }
-  @loads.watch(gains, seen)
+  jitter_per_noise = jitter_at_speed(@order, noise: 1.0, @observer_speed * @settings.sample_period)
+  @loads.watch(gains, Observation {
+    pace,
+    command: @command(),
+    disturbance: @disturbance(),
+    jitter: jitter_per_noise * @gauge.deviation(),
+    unrest: jitter_per_noise * surprise.abs(),
+    older_share: @gauge.older_share,
+  })
+
   @sample_count = next_sample(@sample_count)
 }
 

@@ -3,6 +3,9 @@
 // When the estimate leaves its recent level, the watch waits for the observer to settle, and logs
 // a change if the estimate is then far enough from where it was. Its times are in the observer's
 // time constants, so they stretch when noise slows the observer.
+//
+// If samples are far apart, a step in the load surprises the noise gauge too, and would hide
+// itself. But real noise goes on surprising the observer, and a step doesn't.
 
 import ./chain { Order, next_sample }
 import ./observer { Gains, Observer, settling_time }
@@ -20,8 +23,9 @@ const patience = 4.0
 // estimate had settled. `before` and `after` are the disturbance, in the command's units.
 pub data LoadChange { start: Int, end: Int, before: F64, after: F64 }
 
-// The two pushes on the process, each seen with the observer's lag.
-data Level { disturbance: F64, command: F64 }
+// The two pushes on the process, each seen with the observer's lag, and the jitter that noise
+// causes.
+data Level { disturbance: F64, command: F64, jitter: F64 = 0.0 }
 
 // `recent` trails the level, so that a slow drift never gets far from it. By the time that a change
 // is noticed, it has absorbed some of it, so changes are measured from `earlier`, which trails it.
@@ -44,6 +48,12 @@ pub type LoadWatch {
   tolerance: F64,
   phase: Phase,
   history: History,
+
+  // The mean of the latest observations' unrest.
+  unrest: F64 = 0.0,
+
+  // The share of the measured noise's variance that came from logged changes, and isn't noise.
+  false_share: F64 = 0.0,
 
   // An observer of a process that never moves. It concludes that a disturbance is canceling each
   // command, so it shows the commands with just the lag that the real observer has.
@@ -82,15 +92,33 @@ pub fn LoadWatch.start_over(edit self, disturbance: F64) {
   fresh = LoadWatch(@order, disturbance, @threshold, @tolerance)
   @phase = fresh.phase
   @history = fresh.history
+  @unrest = fresh.unrest
+  @false_share = fresh.false_share
   @echo = fresh.echo
 }
 
 // What the observer was given in one sample, and what it made of it.
-pub data Observation { pace: F64, command: F64, disturbance: F64, jitter: F64 }
+pub data Observation {
+  pace: F64,
+  command: F64,
+  disturbance: F64,
+  jitter: F64,
+
+  // The jitter that there would be if all noise were as large as this sample's surprise.
+  unrest: F64,
+
+  // The share of the measured noise's variance that came from earlier samples.
+  older_share: F64,
+}
 
 pub fn LoadWatch.watch(edit self, gains: Gains, seen: Observation) {
   @echo.observe(gains, seen.command, reading: 0.0)
-  level = Level { disturbance: seen.disturbance, command: -@echo.disturbance() }
+  @false_share *= seen.older_share
+  level = @level(seen)
+
+  // This comes afterward, so that a step's first surprise doesn't raise the bar for noticing it.
+  history_share = seen.pace / F64(@order + 1)
+  @unrest += history_share * (seen.unrest - @unrest)
   sample = @sample_count
   @sample_count = next_sample(sample)
 
@@ -100,39 +128,59 @@ pub fn LoadWatch.watch(edit self, gains: Gains, seen: Observation) {
       @history = History(level)
     }
     :steady => {
-      onset = max(onset_share * @threshold, noise_margin * seen.jitter)
+      onset = max(onset_share * @threshold, noise_margin * level.jitter)
       if load_shift(@history.recent, level, @tolerance).least >= onset {
         @phase = :settling(Suspect {
           start: sample,
           before: @history.earlier,
           lately: level,
-          jitter: seen.jitter,
+          jitter: level.jitter,
         })
       }
 
-      @history.follow(level, seen.pace / F64(@order + 1))
+      @history.follow(level, history_share)
     }
     :settling(suspect) => {
-      match suspect.verdict(level, @order, @threshold, @tolerance) {
+      match suspect.verdict(level, @unrest, @order, @threshold, @tolerance) {
         :too_early => {
           @phase = :settling(suspect.aged(seen, level))
           return
         }
-        :changed => @changes.push(suspect.ended(sample, level))
+        :changed => {
+          @changes.push(suspect.ended(sample, level))
+
+          // What it added to the measured noise mustn't hide a smaller change after it.
+          if suspect.before.jitter < seen.jitter {
+            @false_share = 1.0 - (suspect.before.jitter / seen.jitter).powi(2)
+          }
+        }
         :unchanged => {}
       }
 
       @phase = :steady
-      @history = History(level)
+      @history = History(@level(seen))
     }
   }
+}
+
+fn LoadWatch.level(self, seen: Observation) -> Level {
+  // Real noise may have begun during a logged change, and then the observer is still surprised.
+  jitter = max(seen.jitter * (1.0 - @false_share).sqrt(), min(seen.jitter, 2.0 * @unrest))
+  Level { disturbance: seen.disturbance, command: -@echo.disturbance(), jitter }
 }
 
 pub fn LoadWatch.take_changes(edit self) -> List<LoadChange> { replace(edit @changes, []) }
 
 type Verdict = too_early | changed | unchanged
 
-fn Suspect.verdict(self, level: Level, order: Order, threshold: F64, tolerance: F64) -> Verdict {
+fn Suspect.verdict(
+  self,
+  level: Level,
+  unrest: F64,
+  order: Order,
+  threshold: F64,
+  tolerance: F64,
+) -> Verdict {
   if @age < settling_time(order) { return :too_early }
   needed = max(threshold, 2.0 * noise_margin * @jitter)
   shift = load_shift(@before, level, tolerance)
@@ -146,16 +194,20 @@ fn Suspect.verdict(self, level: Level, order: Order, threshold: F64, tolerance: 
   speed = if is_changed { tolerance * tolerance * motion.least } else { motion.most }
   is_moving = speed * settling_time(order) >= needed
 
+  // Jitter that came with the change may be its own doing, and then the unrest dies away.
+  needed_if_calm = max(threshold, 2.0 * noise_margin * min(@jitter, @before.jitter))
+
   // The doubt shrinks as the command comes to balance the load, so it's worth waiting a while.
-  is_in_doubt = not is_changed and shift.most >= needed
+  is_in_doubt = not is_changed and shift.most >= needed_if_calm
   if (is_moving or is_in_doubt) and @age < patience * settling_time(order) { return :too_early }
-  if is_changed { :changed } else { :unchanged }
+  has_outlasted_noise = shift.least >= max(needed_if_calm, noise_margin * unrest)
+  if is_changed or has_outlasted_noise { :changed } else { :unchanged }
 }
 
 fn Suspect.aged(self, seen: Observation, level: Level) -> Suspect {
   var lately = @lately
   lately.move_toward(level, seen.pace)
-  Suspect { ..self, lately, jitter: max(@jitter, seen.jitter), age: @age + seen.pace }
+  Suspect { ..self, lately, jitter: max(@jitter, level.jitter), age: @age + seen.pace }
 }
 
 fn Suspect.ended(self, end: Int, level: Level) -> LoadChange {
@@ -172,6 +224,7 @@ fn History.follow(edit self, level: Level, share: F64) {
 fn Level.move_toward(edit self, other: Level, share: F64) {
   @disturbance += share * (other.disturbance - @disturbance)
   @command += share * (other.command - @command)
+  @jitter += share * (other.jitter - @jitter)
 }
 
 data Shift { least: F64, most: F64 }

@@ -11,10 +11,10 @@ fn steady_watch(tolerance: F64 = 2.0) -> LoadWatch {
   watch
 }
 
-fn LoadWatch.feed(edit self, disturbance: F64, samples: Int, jitter: F64 = 0.0) {
-  for _ in 0..samples {
-    @watch(Gains(1, pace), Observation { pace, command: 0.0, disturbance, jitter })
-  }
+// Unless `unrest` is lowered, the observer is surprised enough for any jitter to be believed.
+fn LoadWatch.feed(edit self, disturbance: F64, samples: Int, jitter: F64 = 0.0, unrest: F64 = 4.0) {
+  seen = Observation { pace, command: 0.0, disturbance, jitter, unrest, older_share: 1.0 }
+  for _ in 0..samples { @watch(Gains(1, pace), seen) }
 }
 
 test "a change is only logged if it's over the threshold whatever the strength" {
@@ -34,6 +34,15 @@ test "a change has to be 8 times the most jitter that there was while it settled
   expect watch.changes.size == if size > 16.0 { 1 } else { 0 }
 }
 
+test "jitter that came with a change doesn't count once the observer is calm" {
+  var watch = steady_watch()
+  earlier = each(0.0, 0.5)
+  watch.feed(0.0, samples: 500, jitter: earlier)
+  watch.feed(7.0, samples: 1, jitter: earlier)
+  watch.feed(7.0, samples: 500, jitter: 1.0, unrest: 0.0)
+  expect watch.changes.size == if earlier == 0.0 { 1 } else { 0 }
+}
+
 test "a change that's in doubt is kept for four settling times, and no longer" {
   var watch = steady_watch()
   extra = each(-5, 5)
@@ -48,7 +57,9 @@ test "a watch that starts over waits as a new one does, and then logs again" {
     pace,
     command: F64.nan(),
     disturbance: 0.0,
-    jitter: 0.0,
+    jitter: F64.nan(),
+    unrest: F64.nan(),
+    older_share: F64.nan(),
   })
 
   watch.start_over(disturbance: 0.0)

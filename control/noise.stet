@@ -21,6 +21,9 @@ pub type NoiseGauge {
   memory_samples: F64,
   samples_averaged: F64 = 0.0,
   variance: F64 = 0.0,
+
+  // The share of the variance that came from samples before the latest.
+  pub readonly older_share: F64 = 1.0,
 }
 
 // The speed is in radians per sample.
@@ -41,7 +44,9 @@ pub fn NoiseGauge.measure(edit self, command: F64, reading: F64) {
 
   // Until its memory has filled, this is a plain mean, so that it doesn't start out too low.
   @samples_averaged = min(@samples_averaged + 1.0, @memory_samples)
+  older = @variance - @variance / @samples_averaged
   @variance += (surprise * surprise / @amplification - @variance) / @samples_averaged
+  @older_share = if older < @variance { older / @variance } else { 1.0 }
 }
 
 pub fn NoiseGauge.deviation(self) -> F64 { @variance.sqrt() }
