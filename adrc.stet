@@ -67,6 +67,7 @@ pub fn Controller.new(settings: Settings) -> Controller fails BadSetting {
   }
 
   claim if succeeds { 1.0 <= settings.strength_tolerance <= 10.0 }
+  claim if succeeds { settings.min_reading < settings.max_reading }
   claim if succeeds { result.command() == settings.initial_command }
   claim if succeeds {
     result.load_changes().is_empty() and not result.has_started_over

@@ -48,6 +48,10 @@ pub data Settings {
   // How fast the reading may grow, and shrink, in its own units a second.
   max_rise_rate: F64 = F64.infinity(),
   max_fall_rate: F64 = F64.infinity(),
+
+  // The least and the most that the sensor can really give. Other readings are refused.
+  min_reading: F64 = -F64.infinity(),
+  max_reading: F64 = F64.infinity(),
 }
 
 pub table BadSetting   | message: Str {
@@ -67,6 +71,7 @@ pub table BadSetting   | message: Str {
   max_rise_rate        | "max_rise_rate must be above 0"
   max_fall_rate        | "max_fall_rate must be above 0"
   command_out_of_reach | "max_command_rate must let the command reach its new limits in one sample"
+  reading_range        | "min_reading must be below max_reading"
 }
 
 pub BadSetting is Shown {
@@ -91,6 +96,7 @@ internal fn Settings.check(self) fails BadSetting {
   if not is_positive(@load_change_share) { fail :load_change_share }
   if not (1.0 <= @strength_tolerance <= 10.0) { fail :strength_tolerance }
   check_speed_limits(@max_rise_rate, @max_fall_rate)
+  if not (@min_reading < @max_reading) { fail :reading_range }
 
   slowest = min(@response_speed, @min_observer_speed)
   smallest_gain = @pace(slowest).powi(@order + 1)

@@ -64,6 +64,19 @@ test "a speed limit has to be above 0" {
   expect "{adrc.BadSetting.max_fall_rate}" == "max_fall_rate must be above 0"
 }
 
+test "a reading range has to have its minimum below its maximum" {
+  expect Controller(Settings { ..good, min_reading: -1.0, max_reading: 50.0 }) succeeds
+  (min_reading, max_reading) = each(
+    (50.0, -1.0),
+    (5.0, 5.0),
+    (F64.nan(), 50.0),
+    (-1.0, F64.nan()),
+    (F64.infinity(), F64.infinity()),
+  )
+  expect Controller(Settings { ..good, min_reading, max_reading }) fails :reading_range
+  expect "{adrc.BadSetting.reading_range}" == "min_reading must be below max_reading"
+}
+
 test "settings whose gains would overflow or vanish are refused" {
   expect Controller(Settings { ..good, sample_period: 1e-200 }) fails :out_of_scale
   expect Controller(Settings { ..good, input_strength: 1e300 }) fails :out_of_scale
