@@ -102,6 +102,7 @@ pub fn Controller.new(settings: Settings) -> Controller fails BadSetting {
 // sample period.
 pub fn Controller.update(edit self, target: F64, reading: F64) -> F64 fails BadInput {
   spec max_step = old @settings.max_command_rate * old @settings.sample_period
+  spec is_possible = old @settings.min_reading <= reading <= old @settings.max_reading
 
   claim never panics except [next_sample]
   claim terminates
@@ -117,8 +118,11 @@ pub fn Controller.update(edit self, target: F64, reading: F64) -> F64 fails BadI
   }
 
   claim identical(@settings, old @settings)
-  claim succeeds == (@accepts(target) and @accepts(reading))
+  claim succeeds == (@accepts(target) and @accepts(reading) and is_possible)
   claim if fails { identical(self, old self) }
+
+  // A reading that the sensor can't give has no effect at all.
+  claim if not is_possible { fails and identical(self, old self) }
 
   // Nothing that has been logged is lost or altered.
   claim identical(@load_changes()[..(old self).load_changes().size], (old self).load_changes())
