@@ -24,10 +24,11 @@ There are none.
 19. Command limits that are refused leave the controller as it was.
 20. However a new target and new command limits fall together in time, the move stops at that target if half of the new brakes could stop it, with the margins and exceptions below.
 21. With an exact strength and a steady load, lowering a speed limit in a long move never turns the process back, beyond what noise shakes it.
+22. A reading outside my range leaves the controller as it was.
 
 ## Other rules that a user would notice
 The winch here is the one in tests/machines.tests, which has 600 N and logs changes of 60 N or more.
-- The process is assumed to be at rest at the first reading, and that reading is trusted. One that's 2 m wrong moves the winch 1.2 m. The first command's rate is measured from `initial_command`, which has to be within the size limits.
+- The process is assumed to be at rest at the first reading, and that reading is trusted if it's within `min_reading` and `max_reading`. One that's 2 m wrong moves the winch 1.2 m. The first command's rate is measured from `initial_command`, which has to be within the size limits.
 - A refused update gets no sample number, and no time passes for the controller. So a process that's moving seems to jump, which briefly upsets the estimate and can slow the observer.
 - A target or a reading is too large if it's over 1e100 times `input_strength * sample_period^order`.
 - A long move uses about half of the rate limit, and half of the command that's left once the load is held. At order 1, it may use the whole command.

@@ -18,6 +18,8 @@ fn main() {
     min_command: 0.0,
     max_command: 500.0,
     max_command_rate: 100.0,
+    min_reading: -20.0,  // The thermometer can't really give anything outside these.
+    max_reading: 300.0,
   })
 
   var temperature = 20.0
@@ -49,11 +51,12 @@ It prints `80.0 °C, against -300 W` and `load changed at 5020`. demo/main.stet 
 | `load_change_share` | The smallest load change to log, as a share of the command's range at switch-on. It's 0.1 by default. |
 | `strength_tolerance` | The factor by which the real strength may be larger or smaller than `input_strength`, from 1 to 10. It's 2 by default, and only affects the log. See below. |
 | `max_rise_rate`, `max_fall_rate` | The speed limits: how fast the reading may grow, and shrink, in its own units a second. Each has to be above 0. By default they're infinite, which means no limit. See below. |
+| `min_reading`, `max_reading` | The least and the most that your sensor can really give. **Set them,** since by default they're infinite. Either may be given alone, and the minimum has to be below the maximum. They don't restrict targets. See below. |
 
 | On a Controller | What it gives |
 |-|-|
 | `Controller(settings)` | A controller, or a `BadSetting` failure that names the setting. |
-| `update(target, reading)` | The next command, or a `BadInput` failure for a number that's NaN, infinite or too large to compute with. It takes 0.3 to 0.5 µs at order 2, and about 0.1 µs more with speed limits. |
+| `update(target, reading)` | The next command, or a `BadInput` failure for a number that's NaN, infinite or too large to compute with, or a reading outside your range. It takes 0.3 to 0.5 µs at order 2, and about 0.1 µs more with speed limits. |
 | `set_speed_limits(max_rise_rate, max_fall_rate)` | Sets both limits, from the next update. A bad one is a `BadSetting` failure that names it, and then neither changes. |
 | `set_command_limits(min_command, max_command)` | Sets both size limits, from the next update. It fails with the `BadSetting` `command_range` for a bad pair, or `command_out_of_reach` if the rate limit can't bring the command within them in one sample. Then nothing changes. |
 | `settings` | The settings, with the size limits and speed limits that are now in force. |
@@ -64,6 +67,15 @@ It prints `80.0 °C, against -300 W` and `load changed at 5020`. demo/main.stet 
 | `load_changes()`, `take_load_changes()` | The log. Each entry has `start` and `end` samples, and the push `before` and `after`. It grows until you take it. It can miss a change that a wrong strength could explain. |
 | `sample_count` | How many updates were accepted. They're numbered from 0. |
 | `has_started_over` | Whether an estimate has ever overflowed. That update holds its command, and the controller starts afresh from it, keeping its log. No input is known to do this. |
+
+### Refusing wild readings
+The controller can't know which readings are wild, so give it `min_reading` and `max_reading`. Without them, one reading of 4294967295 from a failed sensor drops a winch's hook 14 m. With them, that update fails with `BadInput.reading`, as it does for NaN, and changes nothing. A reading that's on a bound is accepted. To ride out a bad one, hold the last command:
+
+```stet fragment
+newtons = winch.update(target, reading) catch :reading { winch.command() }
+```
+- **A wrong reading that's inside the range is believed,** and can break a speed limit. So keep the range as narrow as the sensor allows.
+- **A process that really leaves the range gets no new commands** until it's back, and the last one may carry it farther. So leave room for noise and overshoot, and stop the machine some other way if the refusals go on.
 
 ### Limiting the speed
 This winch lifts 30 m on a rope that's rated for 1 m/s, and creeps for the last metre.
@@ -110,6 +122,7 @@ It prints `1.00 m/s, with a limit of 1` and `0.20 m/s, with a limit of 0.2`. Slo
 | A rough strength | Under 5% on a move from rest. When the process turns round, the error goes by the speed that it had, so it can be many times a limit that's much lower than that speed. It's worst at order 1, where an input that's twice as strong can turn back nearly as fast as it was going, and under a load that leaves little to spare. |
 | Noise | About as much as it shakes the speed at rest, however low the limit. The winch reaches 1.015 m/s with 1 mm of noise, and 1.04 with 5 mm, or 1.1 at twice the strength. |
 | A sudden load change | All that it adds before it's found and canceled, however low the limit. Dropping 100 N takes the winch to 1.2 m/s, and it's back within 1% in 0.3 s. At twice the strength, it reaches 1.3. Shutting a door that took 500 W takes the oven to nearly 1 °C a second, and it's over its limit for 20 s. A rough strength can add a swing the other way, and it all gets much worse with each order. |
+| A wrong reading inside your range | It grows with the error. One reading of 100, when the winch is holding 10 m, takes it to 2.1 m/s. |
 | A load that the actuator can't hold | There's no bound. |
 
 ### Changing the command's limits
@@ -171,7 +184,8 @@ For any settings, targets and readings, however you change the limits, and in re
 - The observer is only ever told the command that was really returned, never the one that was wanted before the limits.
 - The observer's speed stays inside your range.
 - Logged load changes never overlap, even with ones that you've already taken. Each ends on the sample whose update logged it, and starts on an earlier one that happened. No update loses or alters one.
-- A target or a reading that's NaN or infinite is refused, and a refused update changes nothing.
+- A target or a reading that's NaN or infinite is refused, and so is a reading outside `min_reading` and `max_reading`. That range refuses no other reading, and no target. A refused update changes nothing.
+- A controller is never made with a `min_reading` that isn't below its `max_reading`.
 - `strength_tolerance` changes nothing but the log: two controllers that differ only in it give the very same commands and estimates. One that isn't from 1 to 10 is refused.
 - A speed limit is always above 0. `set_speed_limits` refuses any that isn't, and accepts all others.
 - `set_command_limits` fails with `command_range` unless `min_command` is below `max_command` and both are within 1e100 of 0. It fails with `command_out_of_reach` if the rate limit can't bring the command within them in one sample. It accepts all other pairs.

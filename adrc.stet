@@ -21,11 +21,17 @@ pub type Settings = setup.Settings
 pub type BadSetting = setup.BadSetting
 pub type LoadChange = load_watch.LoadChange
 
-// Says which argument of an update was NaN, infinite or too large to compute with.
+// Says which argument of an update was NaN, infinite or too large to compute with. A reading is also
+// refused if it's outside the range in the settings.
 pub type BadInput = target | reading
 
 pub BadInput is Shown {
-  fn text(self) -> Text { "the {@name} is NaN, infinite or too large to compute with" }
+  fn text(self) -> Text {
+    match self {
+      :target => "the target is NaN, infinite or too large to compute with"
+      :reading => "the reading is NaN, infinite, too large to compute with or outside its range"
+    }
+  }
 }
 
 pub type Controller {
@@ -138,6 +144,7 @@ pub fn Controller.update(edit self, target: F64, reading: F64) -> F64 fails BadI
 
   if not @accepts(target) { fail :target }
   if not @accepts(reading) { fail :reading }
+  if not (@settings.min_reading <= reading <= @settings.max_reading) { fail :reading }
 
   unit = @settings.reading_unit()
   if @sample_count == 0 { @start_at(reading / unit) }

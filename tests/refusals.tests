@@ -102,5 +102,7 @@ test "an input is too large from 1e100 times what a command of 1 does in a sampl
 
 test "a refusal says what's wrong" {
   expect "{adrc.BadSetting.order}" == "order must be from 1 to 6"
-  expect "{adrc.BadInput.reading}" == "the reading is NaN, infinite or too large to compute with"
+  expect "{adrc.BadInput.target}" == "the target is NaN, infinite or too large to compute with"
+  expect "{adrc.BadInput.reading}"
+    == "the reading is NaN, infinite, too large to compute with or outside its range"
 }
