@@ -190,17 +190,16 @@ pub fn Controller.set_speed_limits(edit self, max_rise_rate: F64, max_fall_rate:
     return
   }
 
+  estimate = @observer.estimate
+  push = @command() + @disturbance()
   is_lower = max_rise_rate < @settings.max_rise_rate or max_fall_rate < @settings.max_fall_rate
   @settings.max_rise_rate = max_rise_rate
   @settings.max_fall_rate = max_fall_rate
   limits = @settings.speed_limits()
-  estimate = @observer.estimate
 
   // A process that the old limits kept from its path would leap after it. One that's now too fast
   // has to start slowing from the push that it really has.
-  if @governor.is_holding or @profile.is_too_fast(limits) {
-    @profile.rejoin(estimate, @command() + @disturbance())
-  }
+  if @governor.is_holding or @profile.is_too_fast(limits) { @profile.rejoin(estimate, push) }
 
   pace = @settings.pace(@settings.response_speed)
   if is_lower and @approach.is_under_way(estimate, pace, @actuator) { @governor.note_lower_limit() }
