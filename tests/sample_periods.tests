@@ -1,7 +1,10 @@
 // Any sample period that README.md allows has to let the loop settle.
 
 import adrc { Settings }
-import ./machines { heater }
+import random
+import ./drawn_moves { response_samples }
+import ./machines { drawn_machine, drawn_strength_ratio, heater, range_of, spread, usual_move }
+import ./rig { Rig }
 import ./trips { Trip }
 
 // This is README.md's advice.
@@ -27,4 +30,33 @@ test "a heater that swings for ever is outside the advice" {
   (sample_period, observer_speed) = each((5.8, 0.5), (4.0, 1.0))
   settings = Settings { ..heater, sample_period, observer_speed }
   expect settles(settings) or sample_period > longest_period(settings)
+}
+
+// Higher orders need an exact strength.
+test "any machine within the advice settles, with a rough strength and any observer" (seed: u32) {
+  set_time_limit(120s)
+  order = each(1..=4)
+  var rng = random.new(seed), settings = drawn_machine(edit rng, order)
+  settings.observer_speed = spread(edit rng, 2.0, 200.0) * settings.response_speed
+  settings.min_observer_speed = min(spread(edit rng, 0.2, 2.0), 1.0) * settings.observer_speed
+  settings.sample_period = min(spread(edit rng, 0.2, 3.0), 1.0) * longest_period(settings)
+  reach = range_of(settings) / 2.0
+  if rng.chance(0.5) {
+    settings.max_command_rate = reach * settings.response_speed / spread(edit rng, 0.1, 10.0)
+  }
+
+  var rig = Rig(settings, drawn_strength_ratio(edit rng, order))
+  rig.process.load = 0.8 * (2.0 * rng.float() - 1.0) * reach - settings.initial_command
+  move = usual_move(settings)
+  target = rng.normal() * move
+  var calm = 0
+  stay = response_samples(settings, 20.0)
+  for _ in 0..response_samples(settings, 5000.0) {
+    is_still = rig.step(target).is_near(target, 1e-6 * move)
+      and rig.controller.command().is_near(-rig.process.load, 1e-4 * reach)
+    calm = if is_still { calm + 1 } else { 0 }
+    if calm == stay { break }
+  }
+
+  expect calm == stay
 }
