@@ -41,7 +41,7 @@ It prints `80.0 °C, against -300 W` and `load changed at 5020`. demo/main.stet 
 |-|-|
 | `order` | The integrations between command and reading: 1 for power to temperature, 2 for torque to angle. It has to be from 1 to 6. |
 | `input_strength` | What a command of 1 adds to the reading's rate (order 1), acceleration (order 2) and so on. The sign has to be right. Get within a factor of 2 at orders 1 and 2, and within 25% at 3 and 4. Order 4 also needs little noise, above all under a rate limit. Orders 5 and 6 need the strength almost exactly, and almost no noise. |
-| `sample_period` | Seconds between updates. Keep it under `0.3 / response_speed`, or a rough strength can make the loop swing without end. |
+| `sample_period` | Seconds between updates. At order 1, keep it to at most `0.25 / response_speed`, and also at most `2.5 / observer_speed`. Above order 1, keep it under `0.3 / response_speed`. With more, a rough strength can make the loop swing without end. |
 | `response_speed` | Radians per second. A small move takes about `(2 * order + 5) / response_speed` seconds, and a large one is slowed to fit the limits. |
 | `observer_speed`, `min_observer_speed` | The top and bottom of the observer's range. Try 8 and 2 times `response_speed`. If a lag in the sensor or actuator makes the loop ring, lower all three. |
 | `min_command`, `max_command` | The size limits. Keep them within what the actuator can really do, since the controller can't see a limit that it isn't told of. They can be changed while running. See below. |
@@ -199,7 +199,8 @@ That the estimates are finite. If they aren't, the update holds its command, as 
 ## What's only tested
 Most of these run on simulated machines whose units, tuning, loads and noise are drawn at random, with an observer 5 to 10 times as fast as the response.
 - **That a steady load is canceled,** at every order, with a strength as rough as the table above allows. Loads take up to 95% of the command's reach from the middle of its range, or 80% at orders 5 and 6. The rate limit may make that reach take up to `30 / response_speed` seconds. Canceling under noise is only tested at orders 1 and 2.
-- **Stability isn't proved, and orders 4 to 6 can still run away** under a heavier load and a tight rate limit: order 4 has at 99.9% of the reach, and orders 5 and 6 at 99%.
+- **That the loop settles at the longest sample period that's advised,** at orders 1 to 4, with a rough strength and an observer 2 to 200 times as fast as the response.
+- **Stability isn't proved, and orders 4 to 6 can still run away** under a heavier load and a tight rate limit: order 4 has at 99.9% of the reach, and orders 5 and 6 at 99%. Under a tight rate limit, order 6 has also failed to settle with an observer over 100 times as fast as the response.
 - **That a long move stops at its target,** at every order, under a load of up to 90% of the reach that's there from switch-on, and that the controller wasn't told of. A load that lands after the target was set is only tested on one winch.
 - **That a move to a new target stops there, whatever move it interrupts,** at every order, after a load of up to 90% of the reach has landed and been found. The target is one that half of the real brakes could stop at, and may be passed by 1% of the process's farthest distance from it, plus the small amount that NOTES.md gives. A stop that takes nearly all of the brakes, and one that's too late, are only tested on one winch. **Above order 3, a late stop can fling the process very far back.**
 - **That a withdrawn target isn't chased,** at orders 1 and 2, when limits or drag have held the process back.

@@ -8,7 +8,10 @@ import ./rig { Rig }
 import ./trips { Trip }
 
 // This is README.md's advice.
-fn longest_period(settings: Settings) -> F64 { 0.3 / settings.response_speed }
+fn longest_period(settings: Settings) -> F64 {
+  if settings.order > 1 { return 0.3 / settings.response_speed }
+  min(0.25 / settings.response_speed, 2.5 / settings.observer_speed)
+}
 
 // Whether a heater that's twice as strong as it's told holds 90 °C from 1000 s on.
 fn settles(settings: Settings) -> Bool {
