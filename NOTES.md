@@ -37,13 +37,15 @@ The winch here is the one in tests/machines.tests, which has 600 N and logs chan
 - If a new target interrupts a move, and the process is in danger of passing it, the process is steered straight there. The command may then jump, and use all of its range and rate to brake. `shaped_target()` follows the process meanwhile.
 - A process that's too fast and too near to stop passes its new target, and then comes back to it. At orders 1 and 2, it brakes as hard as it can up to the target. Rule 5 comes before rule 10, so it also passes a target if stopping would fling it too far to bring back, which is mainly a risk at order 6.
 - With no speed limit, a late stop above order 3 flings the process back the way that it came. The worst drawn runs strayed thousands of times as far as an overshoot would have at order 4, and millions at order 6.
+- A tight rate limit or lopsided command limits can make a late stop fling the process back at orders 2 and 3 too. The winch, at 200 N/s, can fall 4.4 m after it stops.
+- Above order 2, a process with heavy damping of its own can overshoot a plain move. At order 3, a lag of 0.125 s takes the tests' usual machine to 372 on a move to 300.
 - A new target that's very near can be passed by up to about `0.2 * input_strength * reach / response_speed^order`, where the reach is half of the command's range. That's mostly with a weak input, which the estimate trails.
 - If the limits have held the process well behind its path, and the target is then brought back, the path starts again from the process. `shaped_target()` jumps there.
-- A target that keeps moving is followed with a lag, since the path is always ready to stop at it. The process isn't braked hard for a target that changed within `1 / response_speed` seconds of the last change, until it has held still for that long. So rule 10 doesn't cover a target that never holds still.
+- A target that keeps moving is followed with a lag, since the path is always ready to stop at it. The process isn't braked hard for a target that changed within `1 / response_speed` seconds of the last change, until it has held still for that long. So rule 10 doesn't cover a target that never holds still, or one that's corrected quickly: the tests' heater gains 7 °C more if a mistyped target is put back within 20 s.
 - A long move cruises within 2% of its speed limit, if the actuator can keep that up. A target that moves more slowly than the limit is followed as if there were none, and a faster one is followed at the limit.
 - A process that has been held back, or pushed off its target, returns no faster than its speed limit. One that a load carries over a limit is slowed promptly once the load is found.
 - New speed limits apply from the next update, to the move that's under way. A process that's now too fast slows smoothly, so one that's still speeding up can pass a lower limit before it settles there.
-- Slowing comes second to not turning back, so it takes longer under a tight rate limit or with little push to spare. A rough strength can still turn the process back, and so can a stop that flings it.
+- Slowing comes second to not turning back, so it takes longer under a tight rate limit or with little push to spare. A rough strength can still turn the process back, and so can a stop that flings it. Above order 3, so can noise, or a call that comes while the process is turning round.
 - A long move reaches its speed limit just as soon however far its target is. A limit that's a few times a move's own top speed can slow it a little, and above order 3, even a distant one can soften a violent stop.
 - Above order 2, a stop may be given up a little early for the sake of a speed limit, since the swing back is judged with a margin. With a rise limit of 5 and a fall limit of 0.2, the tests' usual machine needs a target about 12 ahead at order 5, where it could stop in 10.5.
 - At order 2, a very low limit for the way back softens the last of a hard stop, which adds to how far a very near target can be passed.
@@ -51,7 +53,7 @@ The winch here is the one in tests/machines.tests, which has 600 N and logs chan
 - While a load drifts, a cruise is off its limit at first. It's slow if the load grows against it: by 2% for the tests' heater. That's made up for after two to four of the observer's settling times.
 - Above order 4, a heavy load step can fling a process so far that its return at a low speed limit takes almost for ever.
 - The smallest change that's logged, and the jitter that's allowed, are fixed when the controller is made, even if the command's limits are set before the first update.
-- New command limits interrupt a move as a new target does, with the same hard braking if it's in danger, and the same fling above order 3. A process that they can't stop passes its target, and comes back.
+- New command limits interrupt a move as a new target does, with the same hard braking if it's in danger, and the same fling above order 3. A process that they can't stop passes its target, and comes back. Above order 2, even a trivial change can spoil a noisy move that was going well.
 - At orders 2 and 3, a push away from the target that new limits couldn't take back is cut off at once, unless it's needed to stop. The process then turns round at a path's usual pace, so a far target can let it go several times as far as half of the brakes would.
 - New command limits that the rate limit can't reach in one sample are refused, since rule 1 comes first.
 - Above order 2, narrower command limits may cost a speed limit, so rule 13's "fixed limits" covers them too.

@@ -62,7 +62,7 @@ It prints `80.0 °C, against -300 W` and `load changed at 5020`. demo/main.stet 
 | `settings` | The settings, with the size limits and speed limits that are now in force. |
 | `command()` | The latest command. Keep holding it if an update is refused. New limits don't change it until an update is accepted. |
 | `disturbance()` | The estimated push, in the command's units. |
-| `shaped_target()` | How far the smooth path has got. It jumps back to the process if you withdraw a target that the process was far behind, or widen the limits that held it back, and follows the process while that's being kept from passing its target. With speed limits, it can also jump to the process when you change the target or a limit, and follows one that's being slowed to a limit. |
+| `shaped_target()` | How far the smooth path has got. It jumps back to the process if you withdraw a target that the process was far behind, or widen the limits that held it back, and follows the process while that's being kept from passing its target. With speed limits, it can also jump to the process when you change the target or a limit, and follows one that's being slowed to a limit, or kept from turning back afterward. |
 | `noise()`, `observer_speed` | The readings' measured noise, and the speed that it allows. |
 | `load_changes()`, `take_load_changes()` | The log. Each entry has `start` and `end` samples, and the push `before` and `after`. It grows until you take it. It can miss a change that a wrong strength could explain. |
 | `sample_count` | How many updates were accepted. They're numbered from 0. |
@@ -112,7 +112,7 @@ fn main() {
   }
 }
 ```
-It prints `1.00 m/s, with a limit of 1` and `0.20 m/s, with a limit of 0.2`. Slowing is smooth, so it takes time: this winch needs about 2 s, and goes 0.4 m farther than it would have at the new limit.
+It prints `1.00 m/s, with a limit of 1` and `0.20 m/s, with a limit of 0.2`. Slowing is smooth, so it takes time: this winch needs about 2 s, and goes 0.4 m farther than it would have at the new limit. It takes longer under a tight rate limit or a heavy load, since the process isn't braked so hard that it would turn back.
 
 **The limits are no safety brake.** The controller only acts on what it has estimated, with the push that the actuator has left. If too much speed could hurt someone or break something, fit a brake or a cutout that works without it. Here's how far a process can go over a limit, on the winch above (with a rate limit of 2000 N/s) and an oven like the first example's, limited to 0.1 °C a second.
 
@@ -207,11 +207,12 @@ Most of these run on simulated machines whose units, tuning, loads and noise are
 - **That no targets drive a process over a speed limit by 1%,** at every order, with an exact strength, a load of up to 95% of the reach and a rate limit as tight as above. The shaped target keeps to them too, unless it's with the process. The rule that limits the push is also tested alone, against random pushes, with loads of up to 99.9%.
 - **That a long move cruises within 1% of its limit and stops at its target,** at every order, with a rough strength, and that it also cruises against a spring. A process that a load has held back doesn't race, one that a load has carried off is slowed and ends at its target, and a new target with room to stop at isn't passed. Those loads are up to 60% of the reach, or 10% at orders 5 and 6 where the test waits for the target.
 - **That a process settles at each new speed limit,** at every order, that neither keeping to a limit nor changing one is logged, and that a step while cruising is logged as it is at rest. That slowing is smooth, that a slow target is followed as closely as ever, and noise while cruising, are only tested on fixed machines.
+- **That lowering a speed limit never turns back a long move,** at every order, with an exact strength, a load of up to 95% of the reach, a rate limit as tight as above and no limit for the way back. At orders 1 to 3, under noise, it goes back at no more than 3 times the speed that it's shaken to at rest.
 - **That nothing changes if you set no speed limit:** in 60 recorded runs, every bit of the commands, the estimates and the shaped target, and the log's sample numbers, are as they were before there were any.
-- **That a move stops at its target when the command's limits change,** at every order, if half of the new brakes could stop it, with the margins that a new target gets. The new limits leave from an eighth to 8 times the room on each side.
+- **That a move stops at its target when the command's limits change,** at every order, if half of the new brakes could stop it, with the margins that a new target gets. The new limits leave from an eighth to 8 times the room on each side. **So does a move whose target changes at about the same time,** in either order. At orders 1 and 2, it doesn't go far the wrong way first.
 - **That changing the command's limits isn't logged,** at every order, even if they can't hold the load, and that a step in the load is logged just the same while they change. **That the speed limits still hold to 1%** is tested with as little as 1% of the room left at orders 1 and 2, and half of it above that.
-- **That nothing changes if you never change the command's limits:** those 60 runs, and 60 more under speed limits, are as they were before that could be done.
-- **Which changes get logged:** at the default tolerance, on a process at rest, a step of 1.25 times the threshold or more is, once and promptly. One under the threshold, a knock, a drift or a long move isn't. Nor is noise, at orders 1 to 3. A step of 1.5 times the threshold is also logged just after a mild knock.
+- **That nothing changes if you never change the command's limits:** those 60 runs are as they were before that could be done. In 60 more, under speed limits, giving the limits that are in force changes no answer.
+- **Which changes get logged:** at the default tolerance, on a process at rest, a step of 1.25 times the threshold or more is, once and promptly. One under the threshold, a knock, a drift or a long move isn't. Nor is noise, at orders 1 to 3. A step of 1.5 times the threshold is also logged just after a mild knock. With a perfect sensor, steps are logged with samples up to `0.25 / response_speed` apart, even after a much larger one.
 - **That a step during a move is logged** if it's too large for the tolerance to explain, at tolerances of up to 1.08 (or 1 at orders 5 and 6), and at 1.1 on a winch and a gimbal. **That no move or limit is logged** while the strength is within any tolerance, at every order.
 - **That hitting a limit doesn't move the estimate or get logged,** at orders 1 to 4. With a wrong `input_strength`, the estimate includes that error's share of the command, and the log allows for it.
 - **That noise is measured, and slows the observer** just enough to hold the jitter, at every order, and that the observer recovers.

@@ -1,4 +1,6 @@
 # Reviews
+The bugs in the two reviews below have been fixed. The gaps are now limits that README.md or NOTES.md names.
+
 ## 2027-01-09, at 0d64ca2
 The machines are those in tests/machines.tests and tests/rig.tests. Each starts at rest, with a perfect sensor and an exact strength, unless it says otherwise.
 
