@@ -21,8 +21,8 @@ pub type Settings = setup.Settings
 pub type BadSetting = setup.BadSetting
 pub type LoadChange = load_watch.LoadChange
 
-// Says which argument of an update was NaN, infinite or too large to compute with. A reading is also
-// refused if it's outside the range in the settings.
+// Says which argument of an update was NaN, infinite or too large to compute with. A reading is
+// also refused if it's outside the range in the settings.
 pub type BadInput = target | reading
 
 pub BadInput is Shown {
