@@ -17,7 +17,7 @@ There are none.
 12. The tolerance never changes a command or an estimate.
 13. The controller never drives my process over a speed limit. From rest, with fixed limits, an exact strength, a perfect sensor and a steady load that's been found, it stays within 1% of them, whatever targets I give.
 14. Neither keeping to a speed limit nor changing one is logged as a load change, while my strength is within my tolerance.
-15. If I never set a speed limit, every answer is exactly as it was before there were any.
+15. If I never set a speed limit, never change the command's limits and give no reading range, every command and estimate is exactly as it was before those could be done.
 16. Speed limits that are refused, or that are already in force, leave the controller as it was.
 17. Changing the command's limits is never logged as a load change, while my strength is within my tolerance.
 18. If I never set the command's limits, or only give the ones in force, being able to set them changes no answer.
