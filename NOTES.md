@@ -8,62 +8,72 @@ There are none.
 3. The observer's speed stays inside my range.
 4. Logged load changes never overlap, and each starts on a sample that really happened.
 5. A steady load is canceled, even if my input strength is only rough. That's for loads of up to 95% of the command's reach at orders 1 to 4, and 80% at orders 5 and 6.
-6. A reading or a target that's refused leaves the controller as it was.
+6. A target, a reading or a pair of limits that's refused leaves the controller as it was, and a reading outside my range is always refused. Giving the limits that are in force changes nothing either.
 7. Moving my sensor's zero changes nothing but the shaped target, apart from rounding.
 8. A process that's held still, with a perfect sensor, never slows the observer. That doesn't cover one that's clamped while the command moves.
 9. An update never stops my program, and its command is never NaN.
-10. A move to a target that I set after the load was found stops at that target, if the actuator can stop it there without flinging it back faster than a speed limit.
-11. While my real strength is within my `strength_tolerance`, neither a move nor hitting a limit is logged as a load change.
+10. A move to a target that I set after the load was found stops at that target, if the actuator can stop it there without flinging it back faster than a speed limit. If the command's limits change too, then however the two fall together in time, it stops there if half of the new brakes could stop it. The margins and exceptions are under "Stopping at a target".
+11. While my real strength is within my `strength_tolerance`, nothing that the controller does is logged as a load change: a move, hitting a limit, keeping to a speed limit, or changing the speed limits or the command's limits.
 12. The tolerance never changes a command or an estimate.
 13. The controller never drives my process over a speed limit. From rest, with fixed limits, an exact strength, a perfect sensor and a steady load that's been found, it stays within 1% of them, whatever targets I give.
-14. Neither keeping to a speed limit nor changing one is logged as a load change, while my strength is within my tolerance.
-15. If I never set a speed limit, never change the command's limits and give no reading range, every command and estimate is exactly as it was before those could be done.
-16. Speed limits that are refused, or that are already in force, leave the controller as it was.
-17. Changing the command's limits is never logged as a load change, while my strength is within my tolerance.
-18. If I never set the command's limits, or only give the ones in force, being able to set them changes no answer.
-19. Command limits that are refused leave the controller as it was.
-20. However a new target and new command limits fall together in time, the move stops at that target if half of the new brakes could stop it, with the margins and exceptions below.
-21. With an exact strength and a steady load, lowering a speed limit in a long move never turns the process back, beyond what noise shakes it.
-22. A reading outside my range leaves the controller as it was.
+14. With an exact strength and a steady load, lowering a speed limit in a long move never turns the process back, beyond what noise shakes it. The exceptions are under "Changing the speed limits".
 
 ## Other rules that a user would notice
-The winch here is the one in tests/machines.tests, which has 600 N and logs changes of 60 N or more.
+The winch, the heater and the usual machine are the tests' own. The winch has 600 N, and logs changes of 60 N or more. The command's reach is half of its range.
+
+### Switching on, and refused updates
 - The process is assumed to be at rest at the first reading, and that reading is trusted if it's within `min_reading` and `max_reading`. One that's 2 m wrong moves the winch 1.2 m. The first command's rate is measured from `initial_command`, which has to be within the size limits.
 - A refused update gets no sample number, and no time passes for the controller. So a process that's moving seems to jump, which briefly upsets the estimate and can slow the observer.
 - A target or a reading is too large if it's over 1e100 times `input_strength * sample_period^order`.
+
+### Moves
 - A long move uses about half of the rate limit, and half of the command that's left once the load is held. At order 1, it may use the whole command.
+- A load that arrives during a long move slows the rest of it.
+- Above order 1, a tight rate limit also slows the recovery from a load, so that the command can keep up.
+- A target that keeps moving is followed with a lag, since the path is always ready to stop at it.
+- If the limits have held the process well behind its path, and the target is then brought back or new limits give it more room, the path starts again from the process. `shaped_target()` jumps there.
+
+### Stopping at a target
 - A move always plans on at least 5% of the command's range, so it may overshoot under a load that leaves less. The winch, holding 595 N, ends a 30 m descent 0.4 m too low, or 4.8 m if `initial_command` is 0.
-- A load that arrives during a long move slows the rest of it. One that's heavy and late, and comes after the target was set, can still carry the process past it, and far past it above order 2.
-- If a new target interrupts a move, and the process is in danger of passing it, the process is steered straight there. The command may then jump, and use all of its range and rate to brake. `shaped_target()` follows the process meanwhile.
-- A process that's too fast and too near to stop passes its new target, and then comes back to it. At orders 1 and 2, it brakes as hard as it can up to the target. Rule 5 comes before rule 10, so it also passes a target if stopping would fling it too far to bring back, which is mainly a risk at order 6.
+- A load that's heavy and late, and comes after the target was set, can carry the process past it, and far past it above order 2.
+- If a new target or new command limits interrupt a move, and the process is in danger of passing its target, it's steered straight there. The command may then jump, and use all of its range and rate to brake. `shaped_target()` follows the process meanwhile.
+- An interrupted move can pass its target by 1% of its farthest distance from it, plus about `0.2 * input_strength * reach / response_speed^order`. That last part matters for a very near target, and mostly with a weak input, which the estimate trails.
+- The process isn't braked hard for a target that changed within `1 / response_speed` seconds of the last change, until it has held still for that long. So rule 10 doesn't cover a target that never holds still, or one that's corrected quickly: the heater gains 7 °C more if a mistyped target is put back within 20 s.
+- A process that's too fast and too near to stop passes its target, and then comes back to it. At orders 1 and 2, it brakes as hard as it can up to the target. Rule 5 comes before rule 10, so it also passes a target if stopping would fling it too far to bring back, which is mainly a risk at order 6.
 - With no speed limit, a late stop above order 3 flings the process back the way that it came. The worst drawn runs strayed thousands of times as far as an overshoot would have at order 4, and millions at order 6.
 - A tight rate limit or lopsided command limits can make a late stop fling the process back at orders 2 and 3 too. The winch, at 200 N/s, can fall 4.4 m after it stops.
-- Above order 2, a process with heavy damping of its own can overshoot a plain move. At order 3, a lag of 0.125 s takes the tests' usual machine to 372 on a move to 300.
-- A new target that's very near can be passed by up to about `0.2 * input_strength * reach / response_speed^order`, where the reach is half of the command's range. That's mostly with a weak input, which the estimate trails.
-- If the limits have held the process well behind its path, and the target is then brought back, the path starts again from the process. `shaped_target()` jumps there.
-- A target that keeps moving is followed with a lag, since the path is always ready to stop at it. The process isn't braked hard for a target that changed within `1 / response_speed` seconds of the last change, until it has held still for that long. So rule 10 doesn't cover a target that never holds still, or one that's corrected quickly: the tests' heater gains 7 °C more if a mistyped target is put back within 20 s.
+- At order 2, a very low speed limit for the way back softens the last of a hard stop, which adds to how far a very near target can be passed.
+- Above order 2, a stop may be given up a little early for the sake of a speed limit, since the swing back is judged with a margin. With a rise limit of 5 and a fall limit of 0.2, the usual machine needs a target about 12 ahead at order 5, where it could stop in 10.5.
+- Above order 2, a process with heavy damping of its own can overshoot a plain move. At order 3, a lag of 0.125 s takes the usual machine to 372 on a move to 300.
+
+### Keeping to the speed limits
 - A long move cruises within 2% of its speed limit, if the actuator can keep that up. A target that moves more slowly than the limit is followed as if there were none, and a faster one is followed at the limit.
-- A process that has been held back, or pushed off its target, returns no faster than its speed limit. One that a load carries over a limit is slowed promptly once the load is found.
-- New speed limits apply from the next update, to the move that's under way. A process that's now too fast slows smoothly, so one that's still speeding up can pass a lower limit before it settles there.
-- Slowing comes second to not turning back, so it takes longer under a tight rate limit or with little push to spare. A rough strength can still turn the process back, and so can a stop that flings it. Above order 3, so can noise, or a call that comes while the process is turning round.
 - A long move reaches its speed limit just as soon however far its target is. A limit that's a few times a move's own top speed can slow it a little, and above order 3, even a distant one can soften a violent stop.
-- Above order 2, a stop may be given up a little early for the sake of a speed limit, since the swing back is judged with a margin. With a rise limit of 5 and a fall limit of 0.2, the tests' usual machine needs a target about 12 ahead at order 5, where it could stop in 10.5.
-- At order 2, a very low limit for the way back softens the last of a hard stop, which adds to how far a very near target can be passed.
+- A process that has been held back, or pushed off its target, returns no faster than its speed limit. One that a load carries over a limit is slowed promptly once the load is found.
 - A process that's behind a cruising path stays behind it, so `shaped_target()` reaches the target first. One that a load has carried ahead of its path slows, or turns back, to meet it, unless a speed limit was lowered in that move. Then the path jumps to the process.
-- While a load drifts, a cruise is off its limit at first. It's slow if the load grows against it: by 2% for the tests' heater. That's made up for after two to four of the observer's settling times.
+- While a load drifts, a cruise is off its limit at first. It's slow if the load grows against it: by 2% for the heater. That's made up for after two to four of the observer's settling times.
 - Above order 4, a heavy load step can fling a process so far that its return at a low speed limit takes almost for ever.
+
+### Changing the speed limits
+- New speed limits apply to the move that's under way. A process that's now too fast slows smoothly, so one that's still speeding up can pass a lower limit before it settles there.
+- Slowing comes second to not turning back, so it takes longer under a tight rate limit or with little push to spare.
+- Despite rule 14, a rough strength can turn the process back, and so can a stop that flings it.
+- Above order 3, rule 14 has four more exceptions: under noise, when the call comes while the process is turning round, after narrower command limits, and when a low limit for the way back makes the process pass its target.
+
+### Changing the command's limits
 - The smallest change that's logged, and the jitter that's allowed, are fixed when the controller is made, even if the command's limits are set before the first update.
-- New command limits interrupt a move as a new target does, with the same hard braking if it's in danger, and the same fling above order 3. A process that they can't stop passes its target, and comes back. Above order 2, even a trivial change can spoil a noisy move that was going well.
+- Any change interrupts the move that's under way. So above order 2, even a trivial widening can spoil a noisy move that was going well.
 - At orders 2 and 3, a push away from the target that new limits couldn't take back is cut off at once, unless it's needed to stop. The process then turns round at a path's usual pace, so a far target can let it go several times as far as half of the brakes would.
-- New command limits that the rate limit can't reach in one sample are refused, since rule 1 comes first.
 - Above order 2, narrower command limits may cost a speed limit, so rule 13's "fixed limits" covers them too.
-- If the old limits held the process well behind its path, and the new ones give it more room, the path starts again from the process.
-- Command limits that can't hold the load are accepted, and the load then carries the process off.
-- Above order 1, a tight rate limit also slows the recovery from a load, so that the command can keep up.
-- A process that's clamped while the command moves looks like a changing load. It can be logged as one, and can slow a fast observer.
+
+### Noise
 - Noise is whatever an observer at 3 times the top speed can't follow, averaged over about `20 / observer_speed` seconds. One wild reading slows the observer for a while. At order 1, so can a large step in the load, if `observer_speed * sample_period` is over 0.1.
+
+### The log
 - The observer's settling time is about `(2 * order + 5)` divided by its present speed, and a little more if samples are far apart. No load change is logged from the first two settling times.
 - A load change starts at the sample where it was noticed, a little after it happened. It's logged one to four settling times later.
 - Changes within one settling time count as one. So do later ones, for up to four settling times, if the load may still be moving, and the entry then starts at the first. A knock that's over within one isn't logged, and nor is a slow drift.
-- A change isn't logged if a strength within `strength_tolerance` could explain it for those four settling times, or if it's under 8 times the noise in the estimate. For the log, that leaves out what the change itself, or an earlier logged one, added to `noise()`, but not what a knock or a wild reading did. A change that hid itself that way is logged after the four settling times, unless the loop is still ringing. One that's close to the threshold can go either way, and heavy noise or a very coarse sensor can cause false entries.
+- A change isn't logged if a strength within `strength_tolerance` could explain it for those four settling times, or if it's under 8 times the noise in the estimate. One that's close to the threshold can go either way, and heavy noise or a very coarse sensor can cause false entries.
+- That noise leaves out what the change itself, or an earlier logged one, added to `noise()`, but not what a knock or a wild reading did. A change that hid itself that way is logged after the four settling times, unless the loop is still ringing.
 - Friction and springs are part of the hidden push, so a quick change in them is logged like any other. That includes the losses of an oven that wider limits let heat quickly.
+- A process that's clamped while the command moves looks like a changing load. It can be logged as one, and can slow a fast observer.
