@@ -60,7 +60,7 @@ It prints `80.0 °C, against -300 W` and `load changed at 5020`. demo/main.stet 
 | `set_speed_limits(max_rise_rate, max_fall_rate)` | Sets both limits, from the next update. A bad one is a `BadSetting` failure that names it, and then neither changes. |
 | `set_command_limits(min_command, max_command)` | Sets both size limits, from the next update. It fails with the `BadSetting` `command_range` for a bad pair, or `command_out_of_reach` if the rate limit can't bring the command within them in one sample. Then nothing changes. |
 | `settings` | The settings, with the size limits and speed limits that are now in force. |
-| `command()` | The latest command. Keep holding it if an update is refused. New limits don't change it until an update is accepted. |
+| `command()` | The latest command. Keep holding it if an update is refused. New limits don't change it until an update is accepted, so a failed sensor can keep it outside them. |
 | `disturbance()` | The estimated push, in the command's units. |
 | `shaped_target()` | How far the smooth path has got. It jumps back to the process if you withdraw a target that the process was far behind, or widen the limits that held it back, and follows the process while that's being kept from passing its target. With speed limits, it can also jump to the process when you change the target or a limit, and follows one that's being slowed to a limit, or kept from turning back afterward. |
 | `noise()`, `observer_speed` | The readings' measured noise, and the speed that it allows. |
