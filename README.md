@@ -168,7 +168,7 @@ It prints `288 N, with a limit of 600` and `249 N, with a limit of 250`. The mov
 
 **Limits that the command can't reach in one sample are refused,** since the next command would have to break either them or the rate limit. A plain `set_command_limits(0.0, 250.0)` works while this winch is pulling less than 254 N, and always works if there's no rate limit. Otherwise bring the limit in a step at a time, as above. To raise `min_command`, use `min(wanted, winch.command() + step)`.
 
-**Narrower limits can take away the brakes.** A process that they can't stop passes its target, and one whose load they can't hold is carried off. Above order 2, a process that's still gathering speed can also pass a speed limit. If half of the spare push is left, it stays within 1%. With a tenth left, it has reached 1.3 times its limit at order 3, and 11 times at order 6, and deeper cuts are far worse. Nor should you widen one side far beyond what you need: a move plans on at least 5% of the range, so with limits of 0 and 60,000 N, this winch overshoots.
+**Narrower limits can take away the brakes.** A process that they can't stop passes its target, and one whose load they can't hold is carried off. Above order 2, a process that's still gathering speed can also pass a speed limit. If half of the spare push is left, it stays within 1%. With a tenth left, it has reached 1.3 times its limit at order 3, and 11 times at order 6, and deeper cuts are far worse. Nor should you widen one side far beyond what you need: a move plans on at least 5% of the range, so with limits of 0 and 60,000 N and no rate limit, this winch reaches 51 m on a lift to 30. With its rate limit, it doesn't overshoot.
 
 ### Choosing `strength_tolerance`
 While the command is swinging, a wrong strength looks just like a load change, so the log leaves out whatever a strength within the tolerance could explain. Give the smallest factor that you're sure of, over every load that the machine carries. If the real strength could be from `low` to `high`, that's the larger of `high / input_strength` and `input_strength / low`. A strength that's known to 10% either way needs about 1.1, or 1.12 to cover 0.9 times.

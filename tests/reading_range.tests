@@ -1,9 +1,9 @@
 // Readings that the sensor can't really give.
 
 import adrc { Controller, Settings }
-import ./machines { heater }
+import ./machines { gimbal, heater }
 import ./rig { Rig }
-import ./trips { Trip, limited_winch }
+import ./trips { Trip, highest, limited_winch, lowest }
 
 const screened_winch = Settings { ..limited_winch, min_reading: -1.0, max_reading: 50.0 }
 
@@ -54,4 +54,71 @@ test "either bound may be given alone" {
   var floored = Controller(Settings { ..limited_winch, min_reading: -1.0 })
   expect floored.update(target: 10.0, reading: 9999.0) succeeds
   expect floored.update(target: 10.0, reading: -1.001) fails :reading
+}
+
+test "a bad target is named first, if the reading is bad too" {
+  var controller = Controller(screened_winch)
+  expect controller.update(target: F64.nan(), reading: each(51.0, F64.nan())) fails :target
+}
+
+test "the range is in the reading's own units, even if the input works backward" {
+  var controller =
+    Controller(Settings { ..gimbal, input_strength: -200.0, min_reading: -1.0, max_reading: 2.0 })
+  expect controller.update(target: 0.0, reading: each(2.0, -1.0)) succeeds
+  expect controller.update(target: 0.0, reading: each(-1.5, 2.001)) fails :reading
+}
+
+test "a refused reading leaves the command outside new limits, until an update is accepted" {
+  var controller = Controller(screened_winch)
+  _ = controller.update(target: 0.0, reading: 0.0)
+  controller.set_command_limits(0.0, 193.0)
+  expect controller.update(target: 0.0, reading: 51.0) fails :reading
+  expect controller.command() == 196.2
+  expect controller.set_command_limits(0.0, 190.0) fails :command_out_of_reach
+  expect controller.update(target: 0.0, reading: 0.0) == 193.0
+  expect controller.sample_count == 2
+}
+
+// A lift to 30 m, whose sensor gives this reading once, at 10 s.
+fn lift_with_glitch(reading: F64) -> Trip {
+  var trip = Trip(screened_winch)
+  trip.run(target: 30.0, until: 10.0)
+  trip.step_with_reading(target: 30.0, reading)
+  trip.run(target: 30.0, until: 45.0)
+  trip
+}
+
+test "a cruise rides out a reading that's outside the range, just as it does NaN" {
+  trip = lift_with_glitch(65535.0)
+  expect trip.commands == lift_with_glitch(F64.nan()).commands
+  expect trip.speeds(5.0, 25.0).all(speed => 0.96 <= speed <= 1.01)
+  expect trip.places(35.0, 45.0).all(height => height.is_near(30.0, 0.01))
+  expect trip.rig.controller.load_changes() == []
+}
+
+test "a hook that really leaves the range gets no new commands, and the last carries it on" {
+  var trip = Trip(screened_winch, start: 40.0)
+  while trip.is_before(30.0) {
+    height = trip.rig.process.output()
+    accepted = trip.rig.controller.sample_count
+    trip.step_with_reading(target: 60.0, reading: height)
+    expect (trip.rig.controller.sample_count == accepted) == (height > 50.0)
+  }
+
+  expect highest(trip.places(0.0, 10.4)) < 50.0 < lowest(trip.places(10.6, 30.0))
+  expect trip.rig.process.output().is_near(69.5, 0.1)
+  expect trip.rig.controller.command().is_near(196.2, 0.01)
+}
+
+// README.md quotes this.
+test "with no range, one wrong reading is believed, and breaks a speed limit" {
+  var trip = Trip(limited_winch, start: 10.0)
+  trip.run(target: 10.0, until: 10.0)
+  trip.step_with_reading(target: 10.0, reading: 100.0)
+  expect trip.rig.controller.sample_count == trip.commands.size
+  trip.run(target: 10.0, until: 60.0)
+  expect 2.05 <= highest(trip.speeds(0.0, 60.0).map(speed => speed.abs())) <= 2.15
+  expect trip.positions.all(height => 9.9 <= height <= 10.7)
+  expect trip.places(13.0, 60.0).all(height => height.is_near(10.0, 0.01))
+  expect trip.rig.controller.load_changes() == []
 }

@@ -1,6 +1,8 @@
 import adrc { Settings }
+import ./held_back { heat }
 import ./machines { heater, winch }
 import ./rig { Rig, usual_settings }
+import ./trips { Trip, highest }
 
 test "the process follows a path that runs straight to the target" {
   rate = each(0.5, F64.infinity())
@@ -119,4 +121,27 @@ test "a new target doesn't ease the brakes on a process that a load is carrying 
     unchanged.run(target: 0.0, samples: 3000).max_by(output => output) else panic("no samples")
   target = 1.2 * rig.process.output()
   expect rig.run(target, samples: 3000).all(output => output < 1.1 * farthest)
+}
+
+// NOTES.md quotes this.
+test "an oven isn't braked hard for a mistyped target that's put back quickly" {
+  (put_back_at, from, peak) = each((515.0, 88.2, 95.4), (525.0, 95.3, 96.5))
+  var trip = Trip(heater, start: 80.0)
+  heat(edit trip, target: 80.0, until: 500.0)
+  heat(edit trip, target: 800.0, until: put_back_at)
+  expect trip.rig.process.output().is_near(from, 0.1)
+  heat(edit trip, target: 80.0, until: 1500.0)
+  expect highest(trip.positions).is_near(peak, 0.2)
+  expect trip.places(1000.0, 1500.0).all(temperature => temperature.is_near(80.0, 0.01))
+  expect trip.rig.controller.load_changes() == []
+}
+
+// README.md quotes this.
+test "a winch with a very wide range overshoots, but only if it has no rate limit" {
+  (max_command_rate, peak, margin) = each((2000.0, 30.0, 0.01), (F64.infinity(), 51.0, 0.1))
+  var trip = Trip(Settings { ..winch, max_command: 60_000.0, max_command_rate })
+  trip.run(target: 30.0, until: 60.0)
+  expect highest(trip.positions).is_near(peak, margin)
+  expect trip.places(40.0, 60.0).all(height => height.is_near(30.0, 0.01))
+  expect trip.rig.controller.load_changes() == []
 }

@@ -22,6 +22,14 @@ pub fn Trip.step(edit self, target: F64) {
   @commands.push(@rig.controller.command())
 }
 
+// Runs a sample in which the sensor gives this reading. If that's refused, the command is held.
+pub fn Trip.step_with_reading(edit self, target: F64, reading: F64) {
+  command = @rig.controller.update(target, reading) catch :reading { @rig.controller.command() }
+  @rig.process.run(command)
+  @positions.push(@rig.process.output())
+  @commands.push(command)
+}
+
 pub fn Trip.is_before(self, seconds: F64) -> Bool { @commands.size < @sample_at(seconds) }
 
 pub fn Trip.run(edit self, target: F64, until: F64) {
