@@ -1,10 +1,12 @@
-// A feature that isn't used has to leave every answer just as it was before that feature came.
+// Recorded runs, which show whether a change has altered any bit of any answer. They don't say that
+// an answer is right, so record them again after a change that's meant to alter it.
 
 import adrc { BadSetting, Controller }
 import random { Rng }
 import ./drawn_moves { drawn_rig }
 import ./drawn_speeds { usual_speed }
 import ./machines { range_of, spread, usual_move }
+import ./replanning { edge_limits_toward }
 
 // Mixes every bit of every answer, from runs with jumps, ramps, loads and noise.
 fn fingerprint_with(
@@ -66,7 +68,6 @@ fn vary_speed_limits(edit controller: Controller, edit rng: Rng) {
   controller.set_speed_limits(rise, rise * spread(edit rng, 0.1, 10.0))
 }
 
-// These were recorded without any call to set_command_limits.
 const under_speed_limits: [u64; 6] = [
   12042220082965823958, 2867348343784768866, 15511605157236209556, 1765936099160660477,
   11746733889682914083, 12441828352684481864,
@@ -77,7 +78,7 @@ test "the answers under speed limits are the recorded ones" {
   expect fingerprint_with(order, vary_speed_limits) == under_speed_limits[order - 1]
 }
 
-test "they still are if the command's limits in force are set before every update" {
+test "giving the command's limits in force before every update changes no recorded answer" {
   order = each(1..=6)
   answers = fingerprint_with(order, (controller, rng) => {
     vary_speed_limits(edit controller, edit rng)
@@ -85,4 +86,34 @@ test "they still are if the command's limits in force are set before every updat
   })
 
   expect answers == under_speed_limits[order - 1]
+}
+
+fn vary_all_limits(edit controller: Controller, edit rng: Rng, has_speed_limits: Bool) {
+  if has_speed_limits { vary_speed_limits(edit controller, edit rng) }
+  if not rng.chance(0.005) { return }
+  middle = controller.settings.initial_command
+  reach = range_of(controller.settings) / 2.0
+  low = middle - spread(edit rng, 0.3, 3.0) * reach
+  edge_limits_toward(edit controller, low, high: middle + spread(edit rng, 0.3, 3.0) * reach)
+}
+
+fn fingerprint_as_limits_change(order: Int, has_speed_limits: Bool) -> u64 {
+  fingerprint_with(order, (controller, rng) => {
+    vary_all_limits(edit controller, edit rng, has_speed_limits)
+  })
+}
+
+test fingerprint_as_limits_change {
+  1, false => 3277650242498832063
+  1, true  => 13340079451230300139
+  2, false => 9159936792527918773
+  2, true  => 14201677182278489731
+  3, false => 799251440479222644
+  3, true  => 9549128080393144329
+  4, false => 7819496459650998222
+  4, true  => 13427301679951876555
+  5, false => 7896526420410478905
+  5, true  => 7603613672908572307
+  6, false => 9078916959607854931
+  6, true  => 3522370806986119007
 }
