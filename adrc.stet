@@ -362,9 +362,10 @@ fn Controller.speed_in_noise(self) -> F64 {
 fn Controller.steer(edit self, target: F64) -> F64 {
   pace = @settings.pace(@settings.response_speed)
   spare = @actuator.spare(@disturbance())
+  @approach.track(target, @observer.estimate, pace, @actuator)
 
   // The path keeps up with a process that's steered directly, so that it can take over again.
-  if @approach.steer(@observer.estimate, target, pace, @actuator) is some(direct) {
+  if @approach.steer(@observer.estimate, pace, @actuator) is some(direct) {
     push = @governor.limit(direct, @observer.estimate, pace, @actuator)
     @profile.rejoin(@observer.estimate, min(max(push, -spare.push), spare.push))
     return push - @disturbance()

@@ -3,37 +3,46 @@
 // A path stops well if it starts from rest, with the process on it. After an interruption, it may
 // have motion that a new load won't let the actuator take away, or the process may be far from it.
 // So the process itself is watched. If it's in danger of passing the target, it's steered there
-// directly, and the path is left out. The shares here were found by simulation.
+// directly, and the path is left out. This file tracks the interruption, and says which dangers
+// count. stop.stet judges each of them, and chooses the push.
 
 import ./actuator { Actuator }
-import ./braking { excess_speed, last_motion_term, least_push }
-import ./chain { Chain }
-import ./feedback { Budget }
+import ./chain { Chain, Order }
+import ./feedback { is_within }
+import ./stop { Stop, gentle_share }
 
 // A process has arrived once no term of its error takes this share of the spare push to correct.
+// It was found by simulation.
 const arrived_share = 0.02
 
-// Motion that takes less than this share is left to the path, and can't go far past the target.
-const gentle_share = 0.125
+// After new command limits, a path may have motion that was planned for the old ones, and that the
+// new ones would take far too long to undo. These are the extra precautions against that.
+data Precautions {
+  // Cuts off a push that's driving the process away. Above order 3, that could fling it.
+  cuts_off_push: Bool = false,
 
-// Braking this many times as hard as a steady stop would leaves room for lag and a weak input.
-const braking_margin = 4.0
+  // Takes over a stop that needs most of the brakes. Above order 2, that can come before the
+  // process is closing fast.
+  brakes_early: Bool = false,
 
-// A stop that needs this share of the brakes can't be left to a path any longer.
-const late_share = 0.65
+  // Caps the pull toward the target. Above order 4, a correction's terms can add up to more than
+  // lopsided limits can take back.
+  caps_pull: Bool = false,
+}
 
-// If a process gets this many times as far as it can be corrected from at full pace, the rounding
-// of its readings can make it run away.
-const farthest_fling = 1e13
+table precautions_after_new_limits(order: Order) -> Precautions {
+  1     => Precautions {}
+  2     => Precautions { cuts_off_push: true }
+  3     => Precautions { cuts_off_push: true, brakes_early: true }
+  4     => Precautions { brakes_early: true }
+  5..=6 => Precautions { brakes_early: true, caps_pull: true }
+}
 
 pub type Approach {
   // Whether the target or the command's limits have changed during a move, and the process hasn't
   // yet arrived.
   pub readonly is_interruption: Bool = false,
-
-  // Whether the limits are among what has changed. The path may then have motion that was planned
-  // for the old ones, and that the new ones would take far too long to undo.
-  has_new_limits: Bool = false,
+  precautions: Precautions = Precautions {},
   target: Target = Target {},
   doubt: Doubt = Doubt {},
 
@@ -50,140 +59,65 @@ pub fn Approach.start_at(edit self, reading: F64) { @target.position = reading }
 pub fn Approach.note_new_limits(edit self, estimate: Chain, pace: F64, actuator: Actuator) {
   // A process that's at its target is left alone, or noise in its motion would set off the brakes.
   if @is_under_way(estimate, pace, actuator) { @is_interruption = true }
-  @has_new_limits = true
+
+  // One that's near its target may still be moving, though, and be interrupted already or by the
+  // next update's target. So these are always taken, and that update drops them if it isn't.
+  @precautions = precautions_after_new_limits(estimate.order)
 }
 
 // Whether the process is more than a gentle correction from the latest target.
 pub fn Approach.is_under_way(self, estimate: Chain, pace: F64, actuator: Actuator) -> Bool {
-  var error = estimate
-  error.terms[0] -= @target.position
+  error = error_from(@target.position, estimate, actuator)
   not is_within(error, 0, 0, pace, gentle_share * actuator.spare(estimate.push()).push)
 }
 
-// Returns the push that the process needs, or none if it can follow its path.
-pub fn Approach.steer(
-  edit self,
-  estimate: Chain,
-  target: F64,
-  pace: F64,
-  actuator: Actuator,
-) -> F64? {
-  disturbance = estimate.push()
-  spare = actuator.spare(disturbance)
-  var error = estimate
-  error.terms[0] -= @target.position
-  error.terms[error.order] += actuator.command
+// Takes this sample's target. A new one is an interruption, unless the process has arrived at the
+// old one.
+pub fn Approach.track(edit self, target: F64, estimate: Chain, pace: F64, actuator: Actuator) {
+  error = error_from(@target.position, estimate, actuator)
+  spare = actuator.spare(estimate.push())
   has_arrived = is_within(error, 0, error.order - 1, pace, arrived_share * spare.push)
   @is_interruption = not has_arrived and (@is_interruption or target != @target.position)
-  @has_new_limits = @has_new_limits and @is_interruption
+  if not @is_interruption {
+    @precautions = Precautions {}
+    @side = 0.0
+  }
+
   @target.follow(target, pace)
-  @doubt.follow(disturbance, error.push(), pace, has_arrived)
+  @doubt.follow(estimate.push(), error.push(), pace, has_arrived)
+}
 
-  // From here on, the error is mirrored so that the process is above the target.
-  error.terms[0] = estimate.terms[0] - target
-  side = error.terms[0].sign()
-  if not @is_interruption or side != @side { @side = 0.0 }
+// Returns the push that the process needs to stop at the target that was just tracked, or none if
+// it can follow its path.
+pub fn Approach.steer(edit self, estimate: Chain, pace: F64, actuator: Actuator) -> F64? {
   if not @is_interruption { return none }
-  for k in 0..=error.order { error.terms[k] *= side }
+  error = error_from(@target.position, estimate, actuator)
+  stop = Stop(error, pace, actuator, estimate.push(), @doubt.size(error.terms[0].sign()))
 
-  brakes = Budget { ..spare, push: actuator.room(side, disturbance - side * @doubt.size(side)) }
-
-  // A target that keeps moving runs into the process whenever it turns, which is no cause to brake.
-  is_closing_fast = not @target.is_moving
-    and (is_too_fast(error, pace, spare, brakes) or @is_braking_late(error, pace, spare, brakes))
-  if is_closing_fast or is_gathering_speed(error, pace, brakes) { @side = side }
+  // A process that has been in danger is steered until it arrives, or crosses the target.
+  if stop.side != @side {
+    @side = if @is_in_danger(stop) { stop.side } else { 0.0 }
+  }
 
   // A push away from the target only has to be cut off, and then the path can take over again.
-  pull = actuator.room(-side, disturbance)
-  if @side == 0.0 and not @is_driven_away(error, pace, spare, pull) { return none }
-
-  budget = Budget { ..spare, push: min(spare.push, brakes.push) }
-  push = direct_push(error, pace, budget, most: actuator.room(side, disturbance))
-
-  // Above order 4, a correction's terms can add up to more than lopsided limits can take back.
-  is_capped = @has_new_limits and error.order > 4
-  side * if is_capped { max(push, -2.0 * brakes.push) } else { push }
+  is_steered = @side != 0.0 or (@precautions.cuts_off_push and stop.is_driven_away())
+  if is_steered { stop.push(is_capped: @precautions.caps_pull) } else { none }
 }
 
-// Whether none of these terms of an error takes more than this push to correct.
-fn is_within(error: Chain, first: Int, last: Int, pace: F64, push: F64) -> Bool {
-  require 0 <= first, last <= error.order
+fn Approach.is_in_danger(self, stop: Stop) -> Bool {
+  if stop.is_gathering_speed() { return true }
 
-  for k in first..=last {
-    if error.terms[k].abs() * pace.powi(error.order - k) > push { return false }
-  }
-
-  true
+  // A target that keeps moving runs into the process whenever it turns, which is no cause to brake.
+  if @target.is_moving { return false }
+  stop.is_closing_fast() or (@precautions.brakes_early and stop.is_late())
 }
 
-// Whether the process is too fast for an approach that's a little brisker than a path's own.
-fn is_too_fast(error: Chain, top_pace: F64, spare: Budget, brakes: Budget) -> Bool {
-  last = last_motion_term(error.order)
-  if is_within(error, 1, last, top_pace, gentle_share * spare.push) { return false }
-  budget = Budget { ..brakes, push: F64(last) * brakes.push }
-  excess_speed(error, feedback.affordable_pace(error, 1.25 * top_pace, budget)) > 0.0
-}
-
-// Whether the process is being pushed toward the target much harder than it could be braked. At
-// order 2, that's harmless until it's about to turn round. At order 1, no speed builds up.
-fn is_gathering_speed(error: Chain, top_pace: F64, brakes: Budget) -> Bool {
-  is_pushed_hard = -error.push() > 1.5 * brakes.push
-  match error.order {
-    1 => false
-    2 => is_pushed_hard and error.terms[1] + 0.5 * error.push() / top_pace < 0.0
-    else => is_pushed_hard
-  }
-}
-
-// Whether new limits have left the process needing most of its brakes. Above order 2, that can
-// come before it's too fast.
-fn Approach.is_braking_late(
-  self,
-  error: Chain,
-  top_pace: F64,
-  spare: Budget,
-  brakes: Budget,
-) -> Bool {
-  @has_new_limits
-    and error.order > 2
-    and @side == 0.0
-    and needed_brakes(error, top_pace, feedback.correction_pace(error, top_pace, spare))
-      > late_share * brakes.push
-}
-
-// Whether the process is being pushed away from the target harder than new limits can pull it back,
-// and harder than a stop calls for. Above order 3, cutting that push short can fling the process.
-fn Approach.is_driven_away(self, error: Chain, top_pace: F64, spare: Budget, pull: F64) -> Bool {
-  if not (@has_new_limits and 2 <= error.order <= 3 and error.push() > pull) { return false }
-  pace = feedback.correction_pace(error, top_pace, spare)
-  error.push() > braking_margin * needed_brakes(error, top_pace, pace)
-}
-
-// The least steady push that keeps the process from passing the target, or 0 if a correction at
-// this pace will.
-fn needed_brakes(error: Chain, top_pace: F64, pace: F64) -> F64 {
-  if excess_speed(error, pace) == 0.0 { return 0.0 }
-  least_push(error, soonest: 0.5 / top_pace, latest: 16.0 / pace)
-}
-
-// The usual correction, with more braking if that alone might pass the target. The actuator can
-// brake with `most`.
-fn direct_push(error: Chain, top_pace: F64, budget: Budget, most: F64) -> F64 {
-  // With no path to follow, the higher orders can afford more than a correction usually gets.
-  push = budget.push * F64(error.order + 2) / 4.0
-  pace = feedback.correction_pace(error, top_pace, Budget { ..budget, push })
-  correction = feedback.critically_damped(error.terms[..error.order], pace)
-  excess = excess_speed(error, pace)
-  if excess == 0.0 { return correction }
-
-  // Above order 2, braking flings the process far back, so it's only done if it will work and the
-  // process can be brought back.
-  least = needed_brakes(error, top_pace, pace)
-  is_too_far = (top_pace / pace).powi(error.order) > farthest_fling
-  if error.order > 2 and (least >= most or is_too_far) { return correction }
-
-  // The braking fades in, or the command would chatter.
-  correction + min(2.0 * excess, 1.0) * max(braking_margin * least - correction, 0.0)
+// How far the process is from a target, how it's moving, and the whole push on it.
+fn error_from(target: F64, estimate: Chain, actuator: Actuator) -> Chain {
+  var error = estimate
+  error.terms[0] -= target
+  error.terms[error.order] += actuator.command
+  error
 }
 
 // `age` is the time since it last changed, in the response's time constants.

@@ -42,6 +42,12 @@ pub fn Chain.minus(self, other: Chain) -> Chain {
   difference
 }
 
+pub fn Chain.times(self, factor: F64) -> Chain {
+  var product = self
+  for k in 0..=@order { product.terms[k] *= factor }
+  product
+}
+
 // Moves one sample ahead, driven by a command as well as the chain's own push.
 pub fn Chain.advance(edit self, command: F64) {
   for k in 0..@order { @terms[k] += @terms[k + 1] }

@@ -46,6 +46,17 @@ pub fn slowed_to_fit(pace: F64, size: F64, power: Int, limit: F64) -> F64 {
   if size * pace.powi(power) <= limit { pace } else { (limit / size).pow(1.0 / F64(power)) }
 }
 
+// Whether none of these terms of an error takes more than this push to correct.
+pub fn is_within(error: Chain, first: Int, last: Int, pace: F64, push: F64) -> Bool {
+  require 0 <= first, last <= error.order
+
+  for k in first..=last {
+    if error.terms[k].abs() * pace.powi(error.order - k) > push { return false }
+  }
+
+  true
+}
+
 // Returns the change to the last of these terms that puts all their poles at 1 - pace.
 pub fn critically_damped(terms: [F64], pace: F64) -> F64 {
   require terms.size <= max_order + 1
