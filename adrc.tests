@@ -1,4 +1,5 @@
-import ./tests/rig { Rig, usual_settings }
+import ./tests/helpers/machines { usual_settings }
+import ./tests/helpers/rig { Rig }
 
 // No input is known to overflow an estimate, so these tests reach in and spoil one.
 type Part = gauge | observer | profile

@@ -1,5 +1,5 @@
 import random
-import ../tests/machines { spread }
+import ../tests/helpers/drawn { spread }
 import ./chain { Order, max_order }
 
 test "no run of wanted pushes takes a chain over a limit, however weak its actuator" (seed: u32) {

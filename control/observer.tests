@@ -1,5 +1,5 @@
 import random
-import ../tests/process { Process }
+import ../tests/helpers/process { Process }
 
 test "commands alone never look like a disturbance" (seed: u32) {
   order = each(1..=6)

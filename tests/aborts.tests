@@ -1,8 +1,8 @@
 // Moves that a new target interrupts, on fixed machines.
 
 import adrc { Settings }
-import ./machines { gimbal, winch }
-import ./rig { Rig }
+import ./helpers/machines { gimbal, winch }
+import ./helpers/rig { Rig }
 
 // Sets off for a target, takes a new load at 2 s, and is sent back to 0 at 4 s. Returns the heights
 // from then until 60 s.

@@ -2,7 +2,8 @@
 
 import adrc { Controller, Settings }
 import random { Rng }
-import ./rig { usual_settings }
+import ./helpers/machines { usual_settings }
+import ./helpers/rig { Rig }
 
 // Makes an update that may be refused, and checks every rule on it.
 fn checked_update(edit controller: Controller, target: F64, reading: F64) {
@@ -159,7 +160,7 @@ test "a process that's held still has no noise at all, at any scale" (seed: u32)
 }
 
 test "loads that change in quick succession are logged in order, on real samples" (seed: u32) {
-  var rng = random.new(seed), shaken = rig.Rig(usual_settings(each(1, 2)))
+  var rng = random.new(seed), shaken = Rig(usual_settings(each(1, 2)))
   var last_end = -1
   for sample in 0..2000 {
     if rng.chance(0.03) { shaken.process.load = rng.normal() }

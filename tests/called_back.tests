@@ -1,12 +1,12 @@
 // A new target and new command limits that come at about the same time.
 
 import random { Rng }
-import ./drawn_interruptions { stopping_point }
-import ./drawn_moves { drawn_rig, response_samples }
-import ./machines { spread, usual_move, winch }
-import ./replanning { drawn_limits, edge_limits_toward }
-import ./rig { Rig }
-import ./trips { Trip, highest, lowest }
+import ./helpers/drawn { drawn_limits, motion_rig, spread }
+import ./helpers/machines { winch }
+import ./helpers/models { stopping_point }
+import ./helpers/rig { Rig, edge_limits_toward }
+import ./helpers/scales { response_samples, usual_move }
+import ./helpers/trips { Trip, highest, lowest }
 
 // The winch sets off for a target, and is called back to 0 at 0.5 s. It gets these limits `delay`
 // samples after that.
@@ -75,7 +75,7 @@ fn change_both(edit rig: Rig, edit rng: Rng, length: F64, duration: F64) -> F64 
 }
 
 fn try_both_changes(seed: Int, order: Int) {
-  var rng = random.new(seed), rig = drawn_rig(edit rng, order)
+  var rng = random.new(seed), rig = motion_rig(edit rng, order)
   settings = rig.controller.settings
   span = spread(edit rng, 2.0, 15.0)
   length = span.powi(order) * usual_move(settings)

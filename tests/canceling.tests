@@ -1,7 +1,9 @@
 import adrc { Settings }
 import random
-import ./machines { drawn_machine, drawn_strength_ratio, gimbal, spread, winch }
-import ./rig { Rig, usual_settings }
+import ./helpers/drawn { drawn_machine, drawn_strength_ratio, spread }
+import ./helpers/machines { gimbal, usual_settings, winch }
+import ./helpers/rig { Rig }
+import ./helpers/scales { range_of, samples_in, usual_move }
 
 test "a steady load is found and canceled, with the strength wrong by a factor of two" {
   var rig = Rig(usual_settings(each(1, 2)), strength_ratio: each(0.5, 1.0, 2.0))
@@ -64,21 +66,21 @@ test "any machine cancels a load, with a rough strength and a tight rate limit" 
 
   // It takes this many of the response's time constants for the command to get to a size limit.
   ramp = spread(edit rng, 0.1, 30.0)
-  reach = machines.range_of(settings) / 2.0
+  reach = range_of(settings) / 2.0
   settings.max_command_rate = reach * settings.response_speed / ramp
 
   // Above order 4, a heavier load can be too much for an F64. See NOTES.md.
   weight = rng.float() * if order <= 4 { 0.95 } else { 0.8 }
   var rig = Rig(settings, drawn_strength_ratio(edit rng, order))
   rig.process.load = weight * reach * rng.normal().sign() - settings.initial_command
-  move = machines.usual_move(settings)
+  move = usual_move(settings)
   target = if rng.chance(0.5) { 0.0 } else { move * rng.normal() }
 
   // The time that's allowed is about twice the longest that has been seen.
   patience = 6.0 * F64(order) * (ramp + 6.0) / (1.0 - weight)
-  stay = machines.samples_in(settings, 20.0, settings.response_speed)
+  stay = samples_in(settings, 20.0, settings.response_speed)
   var calm = 0
-  for _ in 0..machines.samples_in(settings, patience, settings.response_speed) + stay {
+  for _ in 0..samples_in(settings, patience, settings.response_speed) + stay {
     calm = if rig.step(target).is_near(target, 1e-6 * move) { calm + 1 } else { 0 }
     if calm == stay { break }
   }

@@ -2,8 +2,8 @@
 // logged.
 
 import adrc { Settings }
-import ./machines { heater, winch }
-import ./trips { Trip }
+import ./helpers/machines { heater, winch }
+import ./helpers/trips { Trip }
 
 // The machine is twice as strong as it's told, and its load grows by this much at sample 300.
 fn expect_step(settings: Settings, target: F64, step: F64, until: F64, is_logged: Bool) {

@@ -1,10 +1,9 @@
 // The command's limits, changed while a fixed machine is running.
 
 import adrc { Settings }
-import ./held_back { heat }
-import ./machines { heater, winch }
-import ./rig { Rig, usual_settings }
-import ./trips { Trip, highest, limited_winch }
+import ./helpers/machines { heater, limited_winch, usual_settings, winch }
+import ./helpers/rig { Rig }
+import ./helpers/trips { Trip, heat, highest }
 
 // A winch whose motor is only good for 250 N from 1 s on, and that's sent up 10 m at 2 s.
 fn hot_lift(until: F64, strength_ratio: F64 = 1.0) -> Trip {

@@ -1,9 +1,9 @@
 // Moves under speed limits, on fixed machines that nothing disturbs.
 
 import adrc { Settings }
-import ./machines { gimbal }
-import ./rig { Rig, usual_settings }
-import ./trips { Trip, highest, limited_winch, lowest }
+import ./helpers/machines { gimbal, limited_winch, usual_settings }
+import ./helpers/rig { Rig }
+import ./helpers/trips { Trip, highest, lowest }
 
 test "a winch cruises up and down at its limits, and stops at each target" {
   (ratio, margin) = each((1.0, 1.01), (0.5, 1.05), (2.0, 1.05))

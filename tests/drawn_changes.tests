@@ -3,25 +3,17 @@
 
 import adrc { Controller, Settings }
 import random { Rng }
-import ./drawn_speeds { usual_speed }
-import ./machines {
-  drawn_machine, drawn_strength_ratio, noise_that_slows_to, range_of, samples_in, spread,
-  usual_move,
-}
-import ./rig { Rig }
-
-// The observer's settling time at a speed, in samples. Coarse sampling stretches it a little.
-fn settling(settings: Settings, speed: F64) -> Int {
-  pace = 1.0 - (-speed * settings.sample_period).exp()
-  samples_in(settings, F64(2 * settings.order + 5), pace / settings.sample_period)
-}
+import ./helpers/drawn { drawn_machine, drawn_strength_ratio, spread }
+import ./helpers/models { noise_that_slows_to, settling }
+import ./helpers/rig { Rig }
+import ./helpers/scales { range_of, samples_in, usual_move, usual_speed }
 
 fn top_settling(settings: Settings) -> Int { settling(settings, settings.observer_speed) }
 
 fn threshold(settings: Settings) -> F64 { settings.load_change_share * range_of(settings) }
 
 // A machine with a drawn threshold, and perhaps a rate limit, that's holding its load at 0.
-fn drawn_rig(edit rng: Rng, order: Int, strength_ratio: F64 = 1.0) -> Rig {
+fn log_rig(edit rng: Rng, order: Int, strength_ratio: F64 = 1.0) -> Rig {
   var settings = drawn_machine(edit rng, order)
   settings.load_change_share = spread(edit rng, 0.005, 0.1)
   if rng.chance(0.5) {
@@ -45,7 +37,7 @@ fn either_way(edit rng: Rng) -> F64 {
 }
 
 test "a step over the threshold is logged once, promptly, with its size" (seed: u32) {
-  var rng = random.new(seed), rig = drawn_rig(edit rng, each(1..=6))
+  var rng = random.new(seed), rig = log_rig(edit rng, each(1..=6))
   settings = rig.controller.settings
   wait(edit rig, 2.1 + rng.float())
   happened = rig.controller.sample_count
@@ -67,7 +59,7 @@ test "a step over the threshold is logged once, promptly, with its size" (seed: 
 test "it's logged once with a rough strength too" (seed: u32) {
   order = each(1..=4)
   var rng = random.new(seed)
-  var rig = drawn_rig(edit rng, order, drawn_strength_ratio(edit rng, order))
+  var rig = log_rig(edit rng, order, drawn_strength_ratio(edit rng, order))
   settings = rig.controller.settings
   wait(edit rig, 2.1 + rng.float())
   happened = rig.controller.sample_count
@@ -84,7 +76,7 @@ test "it's logged once with a rough strength too" (seed: u32) {
 
 // A machine with a rough strength, whose samples are up to as far apart as README.md allows.
 fn coarse_rig(edit rng: Rng, order: Int) -> Rig {
-  var settings = copy drawn_rig(edit rng, order).controller.settings
+  var settings = copy log_rig(edit rng, order).controller.settings
   settings.sample_period = spread(edit rng, 0.1, 0.25) / settings.response_speed
   var rig = Rig(settings, drawn_strength_ratio(edit rng, order))
   rig.rng = random.new(rng.below(1_000_000))
@@ -127,7 +119,7 @@ test "bursts of noise between such samples still aren't" (seed: u32) {
 test "a step under the threshold isn't logged, even with a rough strength" (seed: u32) {
   order = each(1..=6)
   var rng = random.new(seed)
-  var rig = drawn_rig(edit rng, order, drawn_strength_ratio(edit rng, order))
+  var rig = log_rig(edit rng, order, drawn_strength_ratio(edit rng, order))
   wait(edit rig, 2.1 + rng.float())
   rig.process.load += either_way(edit rng) * spread(edit rng, 0.3, 0.95)
     * threshold(rig.controller.settings)
@@ -138,7 +130,7 @@ test "a step under the threshold isn't logged, even with a rough strength" (seed
 test "a load that arrives in the first settling time isn't logged" (seed: u32) {
   order = each(1..=6)
   var rng = random.new(seed)
-  var rig = drawn_rig(edit rng, order, drawn_strength_ratio(edit rng, order))
+  var rig = log_rig(edit rng, order, drawn_strength_ratio(edit rng, order))
   if rng.chance(0.5) { wait(edit rig, rng.float()) }
   rig.process.load += 0.8 * (rng.float() - 0.5) * range_of(rig.controller.settings)
   wait(edit rig, 12.0)
@@ -146,7 +138,7 @@ test "a load that arrives in the first settling time isn't logged" (seed: u32) {
 }
 
 test "a short knock isn't logged" (seed: u32) {
-  var rng = random.new(seed), rig = drawn_rig(edit rng, each(1..=6))
+  var rng = random.new(seed), rig = log_rig(edit rng, each(1..=6))
   wait(edit rig, 2.1 + rng.float())
   held = rig.process.load
   rig.process.load += either_way(edit rng) * spread(edit rng, 1.0, 5.0)
@@ -167,7 +159,7 @@ fn unlogged_change(rig: Rig) -> F64 {
 // The first events in these two tests are mild, and the second test stops at order 3, since a
 // command that's swinging can hide a step. See NOTES.md.
 test "a step is logged, however soon it follows a false alarm" (seed: u32) {
-  var rng = random.new(seed), rig = drawn_rig(edit rng, each(1..=6))
+  var rng = random.new(seed), rig = log_rig(edit rng, each(1..=6))
   settings = rig.controller.settings
   wait(edit rig, 2.1 + rng.float())
 
@@ -184,7 +176,7 @@ test "a step is logged, however soon it follows a false alarm" (seed: u32) {
 }
 
 test "the log ends on the real load, however soon one step follows another" (seed: u32) {
-  var rng = random.new(seed), rig = drawn_rig(edit rng, each(1..=3))
+  var rng = random.new(seed), rig = log_rig(edit rng, each(1..=3))
   wait(edit rig, 2.1 + rng.float())
   way = either_way(edit rng)
   for gap in [0.1 + 1.5 * rng.float(), 10.0] {
@@ -196,7 +188,7 @@ test "the log ends on the real load, however soon one step follows another" (see
 }
 
 test "a load that comes, and goes two settling times later, is logged twice" (seed: u32) {
-  var rng = random.new(seed), rig = drawn_rig(edit rng, each(1..=6))
+  var rng = random.new(seed), rig = log_rig(edit rng, each(1..=6))
   wait(edit rig, 2.1 + rng.float())
   held = rig.process.load
   rig.process.load += either_way(edit rng) * spread(edit rng, 2.0, 4.0)
@@ -208,7 +200,7 @@ test "a load that comes, and goes two settling times later, is logged twice" (se
 }
 
 test "a drift of several thresholds isn't logged if it's slow" (seed: u32) {
-  var rng = random.new(seed), rig = drawn_rig(edit rng, each(1..=6))
+  var rng = random.new(seed), rig = log_rig(edit rng, each(1..=6))
   settings = rig.controller.settings
   per_settling_time = either_way(edit rng) * spread(edit rng, 0.2, 0.5) * threshold(settings)
   wait(edit rig, 2.1)
@@ -224,7 +216,7 @@ test "long moves aren't logged, and don't move the estimate" (seed: u32) {
   order = each(1..=4)
   var rng = random.new(seed)
   ratio = if rng.chance(0.3) { 1.0 } else { drawn_strength_ratio(edit rng, order) }
-  var rig = drawn_rig(edit rng, order, ratio)
+  var rig = log_rig(edit rng, order, ratio)
   settings = rig.controller.settings
   wait(edit rig, 2.1)
   for _ in 0..4 {
@@ -244,7 +236,7 @@ test "an overload is logged once, and the limits that it leads to aren't" (seed:
   order = each(1..=4)
   var rng = random.new(seed)
   ratio = if rng.chance(0.3) { 1.0 } else { drawn_strength_ratio(edit rng, order) }
-  var rig = drawn_rig(edit rng, order, ratio)
+  var rig = log_rig(edit rng, order, ratio)
   settings = rig.controller.settings
   wait(edit rig, 2.1)
   step = either_way(edit rng) * spread(edit rng, 0.6, 2.0) * range_of(settings)
@@ -259,7 +251,7 @@ test "an overload is logged once, and the limits that it leads to aren't" (seed:
 }
 
 test "noise isn't logged, from the start or in a burst, but a step under it is" (seed: u32) {
-  var rng = random.new(seed), rig = drawn_rig(edit rng, each(1..=3))
+  var rng = random.new(seed), rig = log_rig(edit rng, each(1..=3))
   settings = Settings { ..rig.controller.settings, strength_tolerance: each(2.0, 1.0) }
   rig.controller = Controller(settings)
   if rng.chance(0.5) { wait(edit rig, 3.0) }
@@ -281,7 +273,7 @@ test "noise isn't logged, from the start or in a burst, but a step under it is" 
 fn rig_within(edit rng: Rng, order: Int, tolerance: F64) -> Rig {
   ratio =
     tolerance.pow(if rng.chance(0.7) { either_way(edit rng) } else { 2.0 * rng.float() - 1.0 })
-  var rig = drawn_rig(edit rng, order, ratio)
+  var rig = log_rig(edit rng, order, ratio)
   rig.controller = Controller(Settings { ..rig.controller.settings, strength_tolerance: tolerance })
   rig
 }
@@ -347,7 +339,7 @@ test "nor is keeping to speed limits, or changing them" (seed: u32) {
 }
 
 test "a step while cruising is logged just as it is at rest" (seed: u32) {
-  var rng = random.new(seed), resting = drawn_rig(edit rng, each(1..=6))
+  var rng = random.new(seed), resting = log_rig(edit rng, each(1..=6))
   settings = resting.controller.settings
   speed = spread(edit rng, 0.02, 0.3) * usual_speed(settings)
   var cruising = copy resting
@@ -372,7 +364,7 @@ test "a step while cruising is logged just as it is at rest" (seed: u32) {
 }
 
 test "the tolerance changes no command and no estimate" (seed: u32) {
-  var rng = random.new(seed), rig = drawn_rig(edit rng, each(1..=6)), target = 0.0
+  var rng = random.new(seed), rig = log_rig(edit rng, each(1..=6)), target = 0.0
   settings = rig.controller.settings
   var other = Controller(Settings { ..settings, strength_tolerance: spread(edit rng, 1.0, 10.0) })
   for _ in 0..1000 {

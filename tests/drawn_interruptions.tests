@@ -1,14 +1,15 @@
 // Where a move stops when it has interrupted another, on machines of any units and tuning.
 
 import random { Rng }
-import ./drawn_moves { drawn_rig, response_samples }
-import ./machines { range_of, samples_in, spread, usual_move }
-import ./rig { Rig }
+import ./helpers/drawn { motion_rig, spread }
+import ./helpers/models { stopping_point }
+import ./helpers/rig { Rig }
+import ./helpers/scales { range_of, response_samples, samples_in, usual_move }
 
 // A machine that's somewhere in a move this many usual moves long, or just past its end. It has
 // usually met a heavy load on the way, and has had time to find it.
 fn rig_in_move(edit rng: Rng, order: Int, length: F64) -> Rig {
-  var rig = drawn_rig(edit rng, order)
+  var rig = motion_rig(edit rng, order)
   settings = rig.controller.settings
   reach = range_of(settings) / 2.0
   target = rng.normal().sign() * length * usual_move(settings)
@@ -26,24 +27,6 @@ fn rig_in_move(edit rng: Rng, order: Int, length: F64) -> Rig {
   }
 
   rig
-}
-
-// How far up (1) or down (-1) the process would get, if it braked from now on with half of the push
-// and the rate that it really has. The controller has no part in this.
-pub fn stopping_point(rig: Rig, way: F64) -> F64 {
-  settings = rig.controller.settings
-  var process = copy rig.process, command = rig.controller.command()
-  limit = if way * process.gain > 0.0 { settings.min_command } else { settings.max_command }
-  braking = (limit - process.load) / 2.0
-  step = settings.max_command_rate * settings.sample_period / 2.0
-  var farthest = way * process.output()
-  while command != braking or process.state[1..].any(rate => way * rate > 0.0) {
-    command = braking.clamp(command - step, command + step)
-    process.run(command)
-    farthest = max(farthest, way * process.output())
-  }
-
-  way * farthest
 }
 
 test "a move stops at any target that its actuator can stop at, whatever it interrupts" (

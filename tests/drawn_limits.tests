@@ -2,17 +2,15 @@
 
 import adrc { Controller, Settings }
 import random
-import ./drawn_moves { drawn_rig, response_samples }
-import ./drawn_speeds { limit_toward, limited_rig, timed_step }
-import ./machines { range_of, samples_in, spread, usual_move }
-import ./replanning { drawn_limits, edge_limits_toward }
-import ./rig { Rig }
+import ./helpers/drawn { drawn_limits, limited_rig, motion_rig, spread }
+import ./helpers/rig { Rig, edge_limits_toward, timed_step }
+import ./helpers/scales { limit_toward, range_of, response_samples, samples_in, usual_move }
 
 test "no change to the command's limits is logged, while the strength is within the tolerance" (
   seed: u32,
 ) {
   set_time_limit(120s)
-  var rng = random.new(seed), rig = drawn_rig(edit rng, each(1..=6))
+  var rng = random.new(seed), rig = motion_rig(edit rng, each(1..=6))
   settings = rig.controller.settings
   ratio = rig.process.gain / settings.input_strength
   rig.controller = Controller(Settings { ..settings, strength_tolerance: max(ratio, 1.0 / ratio) })
@@ -38,7 +36,7 @@ test "a step in the load is logged just the same while the limits keep changing"
   set_time_limit(120s)
   order = each(1..=6)
   var rng = random.new(seed)
-  settings = Settings { ..drawn_rig(edit rng, order).controller.settings, strength_tolerance: 1.0 }
+  settings = Settings { ..motion_rig(edit rng, order).controller.settings, strength_tolerance: 1.0 }
   settling = samples_in(settings, F64(2 * order + 5), settings.observer_speed)
   var rig = Rig.held_at(settings, 0.0)
   rig.run(target: 0.0, samples: 3 * settling)

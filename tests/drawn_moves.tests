@@ -1,34 +1,14 @@
 // Where long moves stop, on machines of any units and tuning.
 
-import adrc { Settings }
-import random { Rng }
-import ./machines { drawn_machine, drawn_strength_ratio, range_of, samples_in, spread, usual_move }
-import ./rig { Rig }
-
-// A machine with a rough strength, and perhaps a rate limit, that's holding its load at 0. Its
-// samples are far apart, since these runs are long.
-pub fn drawn_rig(edit rng: Rng, order: Int) -> Rig {
-  var settings = drawn_machine(edit rng, order)
-  settings.sample_period = spread(edit rng, 0.03, 0.05) / settings.response_speed
-  if rng.chance(0.5) {
-    settings.max_command_rate =
-      spread(edit rng, 0.5, 5.0) * range_of(settings) * settings.response_speed
-  }
-
-  var rig = Rig(settings, drawn_strength_ratio(edit rng, order))
-  rig.process.load = -settings.initial_command
-  rig
-}
-
-// The samples in this many of the response's time constants.
-pub fn response_samples(settings: Settings, time_constants: F64) -> Int {
-  samples_in(settings, time_constants, settings.response_speed)
-}
+import random
+import ./helpers/drawn { motion_rig, spread }
+import ./helpers/rig { Rig }
+import ./helpers/scales { range_of, response_samples, usual_move }
 
 test "a long move stops at its target, under a load that it wasn't told of" (seed: u32) {
   set_time_limit(120s)
   order = each(1..=6)
-  var rng = random.new(seed), rig = drawn_rig(edit rng, order)
+  var rng = random.new(seed), rig = motion_rig(edit rng, order)
   settings = rig.controller.settings
   rig.process.load += (0.5 + 0.4 * rng.float()) * rng.normal().sign() * range_of(settings) / 2.0
 
@@ -63,7 +43,7 @@ fn step_with_drag(edit rig: Rig, target: F64, top_speed: F64) -> ignorable F64 {
 }
 
 test "a process that has fallen behind its path doesn't chase an old target" (seed: u32) {
-  var rng = random.new(seed), rig = drawn_rig(edit rng, each(1..=2))
+  var rng = random.new(seed), rig = motion_rig(edit rng, each(1..=2))
   settings = rig.controller.settings
   move = rng.normal().sign() * usual_move(settings)
   swiftness = spread(edit rng, 0.5, 2.0)
@@ -92,7 +72,7 @@ test "a process that has fallen behind its path doesn't chase an old target" (se
 
 test "a path to a steady target never turns back, however the process strays" (seed: u32) {
   order = each(1..=6)
-  var rng = random.new(seed), rig = drawn_rig(edit rng, order)
+  var rng = random.new(seed), rig = motion_rig(edit rng, order)
   settings = rig.controller.settings
   span = spread(edit rng, 1.0, 10.0)
   target = rng.normal().sign() * usual_move(settings) * span.powi(order)

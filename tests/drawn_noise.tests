@@ -2,14 +2,13 @@
 
 import adrc { Settings }
 import random { Rng }
-import ./machines {
-  drawn_machine, drawn_strength_ratio, noise_that_slows_to, range_of, samples_in, spread,
-  usual_move,
-}
-import ./rig { Rig }
+import ./helpers/drawn { drawn_machine, drawn_strength_ratio, spread }
+import ./helpers/models { noise_that_slows_to }
+import ./helpers/rig { Rig }
+import ./helpers/scales { range_of, samples_in, usual_move }
 
 // A machine with a drawn jitter share, that's holding its load at 0.
-fn drawn_rig(edit rng: Rng, order: Int) -> Rig {
+fn jitter_rig(edit rng: Rng, order: Int) -> Rig {
   settings = Settings {
     ..drawn_machine(edit rng, order),
     jitter_share: spread(edit rng, 0.001, 0.03),
@@ -41,7 +40,7 @@ fn means_under(edit rig: Rig, noise: F64) -> Means {
 }
 
 test "noise is measured, and slows the observer just enough to hold the jitter" (seed: u32) {
-  var rng = random.new(seed), rig = drawn_rig(edit rng, each(1..=6))
+  var rng = random.new(seed), rig = jitter_rig(edit rng, each(1..=6))
   settings = rig.controller.settings
   speed = spread(edit rng, 1.2 * settings.min_observer_speed, 0.8 * settings.observer_speed)
   means = means_under(edit rig, noise_that_slows_to(settings, speed))
@@ -51,7 +50,7 @@ test "noise is measured, and slows the observer just enough to hold the jitter" 
 }
 
 test "light noise doesn't slow it, heavy noise floors it, and it recovers" (seed: u32) {
-  var rng = random.new(seed), rig = drawn_rig(edit rng, each(1..=6))
+  var rng = random.new(seed), rig = jitter_rig(edit rng, each(1..=6))
   settings = rig.controller.settings
   light = 0.5 * noise_that_slows_to(settings, settings.observer_speed)
   heavy = 2.0 * noise_that_slows_to(settings, settings.min_observer_speed)

@@ -1,47 +1,10 @@
 // Speed limits on machines of any order, units and tuning.
 
-import adrc { Controller, Settings }
-import random { Rng }
-import ./drawn_interruptions { stopping_point }
-import ./drawn_moves { drawn_rig, response_samples }
-import ./machines { range_of, spread, usual_move }
-import ./rig { Rig }
-
-// The speed that makes a usual move in one of the response's time constants.
-pub fn usual_speed(settings: Settings) -> F64 { usual_move(settings) * settings.response_speed }
-
-// A machine with a rough strength that's holding its load at 0. It has a limit of `slowest` to
-// `fastest` usual speeds for going up (1) or down (-1), and perhaps one for the other way.
-pub fn limited_rig(edit rng: Rng, order: Int, way: F64, slowest: F64, fastest: F64) -> Rig {
-  var rig = drawn_rig(edit rng, order)
-  settings = rig.controller.settings
-  ahead = spread(edit rng, slowest, fastest) * usual_speed(settings)
-  back = match rng.below(3) {
-    0 => ahead
-    1 => F64.infinity()
-    else => spread(edit rng, slowest, fastest) * usual_speed(settings)
-  }
-
-  (max_rise_rate, max_fall_rate) = if way > 0.0 { (ahead, back) } else { (back, ahead) }
-  rig.controller = Controller(Settings { ..settings, max_rise_rate, max_fall_rate })
-  rig
-}
-
-pub fn limit_toward(settings: Settings, way: F64) -> F64 {
-  if way > 0.0 { settings.max_rise_rate } else { settings.max_fall_rate }
-}
-
-// The speed of a change over one sample, as a share of its limit.
-fn share_of_limit(settings: Settings, change: F64) -> F64 {
-  change.abs() / settings.sample_period / limit_toward(settings, change)
-}
-
-// Runs one sample, and returns the process's speed as a share of its limit.
-pub fn timed_step(edit rig: Rig, target: F64) -> F64 {
-  before = rig.process.output()
-  change = rig.step(target) - before
-  share_of_limit(rig.controller.settings, change)
-}
+import random
+import ./helpers/drawn { limited_rig, spread }
+import ./helpers/models { stopping_point }
+import ./helpers/rig { Rig, timed_step }
+import ./helpers/scales { limit_toward, range_of, response_samples, share_of_limit, usual_move }
 
 test "no targets drive a process or its path over a limit" (seed: u32) {
   set_time_limit(120s)

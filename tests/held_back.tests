@@ -1,22 +1,8 @@
 // Speed limits on fixed machines that a load holds back or carries along.
 
 import adrc { Settings }
-import ./machines { heater }
-import ./rig { usual_settings }
-import ./trips { Trip, highest, limited_winch, lowest }
-
-// The winch sets off for 30 m, and a drag holds it to about 0.4 m/s from 5 s to 15 s.
-pub fn dragged_winch() -> Trip {
-  var trip = Trip(limited_winch)
-  trip.run(target: 30.0, until: 5.0)
-  while trip.is_before(15.0) {
-    trip.rig.process.load = -196.2 - 1000.0 * trip.rig.process.state[1]
-    trip.step(target: 30.0)
-  }
-
-  trip.rig.process.load = -196.2
-  trip
-}
+import ./helpers/machines { heater, limited_winch, usual_settings }
+import ./helpers/trips { Trip, dragged_winch, heat, highest, lowest }
 
 test "a hook that has dragged doesn't race to catch up" {
   var trip = dragged_winch()
@@ -26,15 +12,7 @@ test "a hook that has dragged doesn't race to catch up" {
   expect highest(trip.positions) <= 30.01
 }
 
-pub const limited_heater = Settings { ..heater, initial_command: 0.0, max_rise_rate: 0.1 }
-
-// An oven in a room at 20 °C loses this many watts for each degree, and `door` watts more.
-pub fn heat(edit trip: Trip, target: F64, until: F64, loss: F64 = 2.0, door: F64 = 0.0) {
-  while trip.is_before(until) {
-    trip.rig.process.load = -loss * (trip.rig.process.output() - 20.0) - door
-    trip.step(target)
-  }
-}
+const limited_heater = Settings { ..heater, initial_command: 0.0, max_rise_rate: 0.1 }
 
 test "nor does an oven whose door has been open" {
   var trip = Trip(limited_heater, start: 20.0)

@@ -1,5 +1,6 @@
 import adrc { Settings }
-import ./rig { Rig, usual_settings }
+import ./helpers/machines { usual_settings }
+import ./helpers/rig { Rig }
 
 test "a command that's held back by its limits doesn't disturb the estimate" {
   var rig = Rig(Settings { ..usual_settings(each(1..=3)), max_command_rate: 0.2 })

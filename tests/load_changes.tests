@@ -1,7 +1,7 @@
 import adrc { Settings }
 import random
-import ./machines { winch }
-import ./rig { Rig, usual_settings }
+import ./helpers/machines { usual_settings, winch }
+import ./helpers/rig { Rig }
 
 test "each step in the load is logged once, just after it happens" {
   var rig = Rig(usual_settings(each(1, 2)), strength_ratio: each(0.5, 1.0, 2.0))

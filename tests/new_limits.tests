@@ -2,12 +2,11 @@
 
 import adrc { Settings }
 import random
-import ./drawn_moves { response_samples }
-import ./drawn_speeds { limit_toward, limited_rig, timed_step }
-import ./held_back { dragged_winch, heat }
-import ./machines { heater, spread, winch }
-import ./rig { Rig }
-import ./trips { Trip, highest, limited_winch, lowest }
+import ./helpers/drawn { limited_rig, spread }
+import ./helpers/machines { heater, limited_winch, winch }
+import ./helpers/rig { Rig, timed_step }
+import ./helpers/scales { limit_toward, response_samples }
+import ./helpers/trips { Trip, dragged_winch, heat, highest, lowest }
 
 // A lift to 30 m, whose rise limit is 0.2 from 10 s to 20 s.
 fn creeping_lift(settings: Settings, is_set_each_time: Bool = false) -> Trip {

@@ -1,5 +1,6 @@
 import adrc { Settings }
-import ./rig { Rig, usual_settings }
+import ./helpers/machines { usual_settings }
+import ./helpers/rig { Rig }
 
 test "the noise is measured in the reading's units" {
   var rig = Rig(Settings { ..usual_settings(each(1..=3)), observer_speed: each(5.0, 15.0) })

@@ -1,9 +1,9 @@
 // Readings that the sensor can't really give.
 
 import adrc { Controller, Settings }
-import ./machines { gimbal, heater }
-import ./rig { Rig }
-import ./trips { Trip, highest, limited_winch, lowest }
+import ./helpers/machines { gimbal, heater, limited_winch }
+import ./helpers/rig { Rig }
+import ./helpers/trips { Trip, highest, lowest }
 
 const screened_winch = Settings { ..limited_winch, min_reading: -1.0, max_reading: 50.0 }
 

@@ -1,5 +1,6 @@
 import adrc { Controller, Settings }
-import ./rig { Rig, usual_settings }
+import ./helpers/machines { usual_settings }
+import ./helpers/rig { Rig }
 
 const good = usual_settings(2)
 

@@ -1,21 +1,13 @@
 // Moves that are under way when the command's limits change.
 
-import adrc { Controller, Settings }
-import random { Rng }
-import ./drawn_interruptions { stopping_point }
-import ./drawn_moves { drawn_rig, response_samples }
-import ./held_back { heat }
-import ./machines { heater, range_of, spread, usual_move, winch }
-import ./rig { Rig, usual_settings }
-import ./trips { Trip, highest, lowest }
-
-// Sets limits as near to these as the rate limit allows, and returns whether they got there.
-pub fn edge_limits_toward(edit controller: Controller, low: F64, high: F64) -> ignorable Bool {
-  step = 0.99 * controller.settings.max_command_rate * controller.settings.sample_period
-  command = controller.command()
-  controller.set_command_limits(min(low, command + step), max(high, command - step))
-  controller.settings.min_command == low and controller.settings.max_command == high
-}
+import adrc { Settings }
+import random
+import ./helpers/drawn { drawn_limits, motion_rig, spread }
+import ./helpers/machines { heater, usual_settings, winch }
+import ./helpers/models { stopping_point }
+import ./helpers/rig { Rig, edge_limits_toward }
+import ./helpers/scales { response_samples, usual_move }
+import ./helpers/trips { Trip, heat, highest, lowest }
 
 test "a winch whose limits narrow during a move keeps to its path, and stops at its target" {
   var trip = Trip(winch, strength_ratio: each(1.0, 0.5, 2.0))
@@ -98,18 +90,10 @@ test "command limits that are set before the first update steer as settings do" 
   expect late.run(target: 10.0, samples: 3000) == early.run(target: 10.0, samples: 3000)
 }
 
-// Limits that leave from `least` to `most` times the room that `initial_command` had on each side.
-pub fn drawn_limits(edit rng: Rng, settings: Settings, least: F64, most: F64) -> (F64, F64) {
-  reach = range_of(settings) / 2.0
-  below = spread(edit rng, least, most) * reach
-  above = spread(edit rng, least, most) * reach
-  (settings.initial_command - below, settings.initial_command + above)
-}
-
 test "any move ends at its target, and doesn't pass it if the new limits can stop it" (seed: u32) {
   set_time_limit(120s)
   order = each(1..=6)
-  var rng = random.new(seed), rig = drawn_rig(edit rng, order)
+  var rng = random.new(seed), rig = motion_rig(edit rng, order)
   settings = rig.controller.settings
   span = spread(edit rng, 2.0, 15.0)
   way = rng.normal().sign()

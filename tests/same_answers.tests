@@ -3,10 +3,9 @@
 
 import adrc { BadSetting, Controller }
 import random { Rng }
-import ./drawn_moves { drawn_rig }
-import ./drawn_speeds { usual_speed }
-import ./machines { range_of, spread, usual_move }
-import ./replanning { edge_limits_toward }
+import ./helpers/drawn { motion_rig, spread }
+import ./helpers/rig { edge_limits_toward }
+import ./helpers/scales { range_of, usual_move, usual_speed }
 
 // Mixes every bit of every answer, from runs with jumps, ramps, loads and noise.
 fn fingerprint_with(
@@ -15,7 +14,7 @@ fn fingerprint_with(
 ) -> u64 {
   var rng = random.new(order), hash: u64 = 0
   for _ in 0..10 {
-    var rig = drawn_rig(edit rng, order), target = 0.0, slope = 0.0
+    var rig = motion_rig(edit rng, order), target = 0.0, slope = 0.0
     settings = rig.controller.settings
     move = usual_move(settings)
     for _ in 0..2000 {

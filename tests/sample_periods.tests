@@ -2,10 +2,11 @@
 
 import adrc { Settings }
 import random
-import ./drawn_moves { response_samples }
-import ./machines { drawn_machine, drawn_strength_ratio, heater, range_of, spread, usual_move }
-import ./rig { Rig }
-import ./trips { Trip }
+import ./helpers/drawn { drawn_machine, drawn_strength_ratio, spread }
+import ./helpers/machines { heater }
+import ./helpers/rig { Rig }
+import ./helpers/scales { range_of, response_samples, usual_move }
+import ./helpers/trips { Trip }
 
 // This is README.md's advice.
 fn longest_period(settings: Settings) -> F64 {

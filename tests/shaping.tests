@@ -1,8 +1,7 @@
 import adrc { Settings }
-import ./held_back { heat }
-import ./machines { heater, winch }
-import ./rig { Rig, usual_settings }
-import ./trips { Trip, highest }
+import ./helpers/machines { heater, usual_settings, winch }
+import ./helpers/rig { Rig }
+import ./helpers/trips { Trip, heat, highest }
 
 test "the process follows a path that runs straight to the target" {
   rate = each(0.5, F64.infinity())

@@ -2,11 +2,12 @@
 
 import adrc { Settings }
 import random { Rng }
-import ./drawn_moves { drawn_rig, response_samples }
-import ./drawn_speeds { usual_speed }
-import ./machines { noise_that_slows_to, range_of, spread, usual_move, winch }
-import ./rig { Rig, usual_settings }
-import ./trips { Trip, lowest }
+import ./helpers/drawn { motion_rig, spread }
+import ./helpers/machines { usual_settings, winch }
+import ./helpers/models { noise_that_slows_to }
+import ./helpers/rig { Rig }
+import ./helpers/scales { range_of, response_samples, usual_move, usual_speed }
+import ./helpers/trips { Trip, lowest }
 
 const sluggish_winch = Settings { ..winch, max_command_rate: 200.0 }
 
@@ -48,7 +49,7 @@ test "so do higher orders" {
 // A machine with an exact strength, that's holding up to this share of its reach. Half of them have
 // a very tight rate limit.
 fn strained_rig(edit rng: Rng, order: Int, heaviest: F64) -> Rig {
-  var settings = copy drawn_rig(edit rng, order).controller.settings
+  var settings = copy motion_rig(edit rng, order).controller.settings
   reach = range_of(settings) / 2.0
   settings.initial_command += min(1.2 * rng.float(), heaviest) * rng.normal().sign() * reach
   if rng.chance(0.5) {

@@ -2,8 +2,8 @@
 
 import adrc { Controller, Settings }
 import random
-import ./machines { gimbal, heater, winch }
-import ./rig { Rig, usual_settings }
+import ./helpers/machines { gimbal, heater, usual_settings, winch }
+import ./helpers/rig { Rig }
 
 fn largest_size(numbers: [F64]) -> F64 {
   var largest = 0.0

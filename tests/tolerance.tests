@@ -1,8 +1,8 @@
 // Load changes that come during a move, for a user who knows the strength well.
 
 import adrc { Settings }
-import ./machines { gimbal, winch }
-import ./rig { Rig }
+import ./helpers/machines { gimbal, winch }
+import ./helpers/rig { Rig }
 
 // A machine that's holding its load at 0, and whose strength is known to within 10%.
 fn well_known(settings: Settings, strength_ratio: F64 = 1.0) -> Rig {

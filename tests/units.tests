@@ -2,9 +2,9 @@
 
 import adrc { Settings }
 import random
-import ./drawn_speeds { limit_toward, usual_speed }
-import ./machines { drawn_machine, drawn_strength_ratio, range_of, spread, usual_move }
-import ./rig { Rig }
+import ./helpers/drawn { drawn_machine, drawn_strength_ratio, spread }
+import ./helpers/rig { Rig }
+import ./helpers/scales { limit_toward, range_of, usual_move, usual_speed }
 
 // What each kind of number is multiplied by. Powers of two change no rounding.
 data Units { reading: F64, command: F64, time: F64 }

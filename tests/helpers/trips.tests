@@ -1,10 +1,8 @@
 // A record of where a process has been, for asking how fast it went.
 
 import adrc { Settings }
-import ./machines { winch }
+import ./machines { limited_winch }
 import ./rig { Rig }
-
-pub const limited_winch = Settings { ..winch, max_rise_rate: 1.0, max_fall_rate: 0.5 }
 
 // `positions` has the starting point, and then the output after each sample.
 pub data Trip { rig: Rig, positions: List<F64>, commands: List<F64> = [] }
@@ -58,4 +56,25 @@ pub fn lowest(numbers: [F64]) -> F64 { numbers.min() else panic("no samples") }
 
 fn Trip.sample_at(self, seconds: F64) -> Int {
   (seconds / @rig.process.period).round().to_int() else panic("too long a run")
+}
+
+// An oven in a room at 20 °C loses this many watts for each degree, and `door` watts more.
+pub fn heat(edit trip: Trip, target: F64, until: F64, loss: F64 = 2.0, door: F64 = 0.0) {
+  while trip.is_before(until) {
+    trip.rig.process.load = -loss * (trip.rig.process.output() - 20.0) - door
+    trip.step(target)
+  }
+}
+
+// The winch sets off for 30 m, and a drag holds it to about 0.4 m/s from 5 s to 15 s.
+pub fn dragged_winch() -> Trip {
+  var trip = Trip(limited_winch)
+  trip.run(target: 30.0, until: 5.0)
+  while trip.is_before(15.0) {
+    trip.rig.process.load = -196.2 - 1000.0 * trip.rig.process.state[1]
+    trip.step(target: 30.0)
+  }
+
+  trip.rig.process.load = -196.2
+  trip
 }

@@ -3,21 +3,7 @@
 import adrc { Controller, Settings }
 import random
 import ./process { Process }
-
-// The input's strength grows with the order so that, at any order, a move of about 1 at the
-// response speed takes a command of about 1.
-pub fn usual_settings(order: Int) -> Settings {
-  Settings {
-    order,
-    input_strength: 2.0.powi(order),
-    sample_period: 0.01,
-    response_speed: 2.0,
-    observer_speed: 15.0,
-    min_observer_speed: 4.0,
-    min_command: -1.0,
-    max_command: 1.0,
-  }
-}
+import ./scales { share_of_limit }
 
 pub data Rig {
   controller: Controller,
@@ -55,4 +41,19 @@ pub fn Rig.step(edit self, target: F64) -> ignorable F64 {
 // Returns the process's output after each sample.
 pub fn Rig.run(edit self, target: F64, samples: Size) -> ignorable List<F64> {
   List.filled_by(samples, _ => @step(target))
+}
+
+// Runs one sample, and returns the process's speed as a share of its limit.
+pub fn timed_step(edit rig: Rig, target: F64) -> F64 {
+  before = rig.process.output()
+  change = rig.step(target) - before
+  share_of_limit(rig.controller.settings, change)
+}
+
+// Sets limits as near to these as the rate limit allows, and returns whether they got there.
+pub fn edge_limits_toward(edit controller: Controller, low: F64, high: F64) -> ignorable Bool {
+  step = 0.99 * controller.settings.max_command_rate * controller.settings.sample_period
+  command = controller.command()
+  controller.set_command_limits(min(low, command + step), max(high, command - step))
+  controller.settings.min_command == low and controller.settings.max_command == high
 }
