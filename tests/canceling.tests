@@ -145,9 +145,7 @@ test "a spring and friction that the controller isn't told of are canceled" {
 }
 
 test "taking over a process that's being held still doesn't bump it" {
-  var rig = Rig(Settings { ..usual_settings(each(1..=3)), initial_command: 0.4 })
-  rig.process.state[0] = 20.0
-  rig.process.load = -0.4
+  var rig = Rig.held_at(Settings { ..usual_settings(each(1..=3)), initial_command: 0.4 }, 20.0)
   expect rig.run(target: 20.0, samples: 100).all(output => output == 20.0)
 }
 

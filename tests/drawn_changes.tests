@@ -21,9 +21,7 @@ fn log_rig(edit rng: Rng, order: Int, strength_ratio: F64 = 1.0) -> Rig {
       spread(edit rng, 0.1, 10.0) * range_of(settings) * settings.response_speed
   }
 
-  var rig = Rig { ..Rig(settings, strength_ratio), rng: random.new(rng.below(1_000_000)) }
-  rig.process.load = -settings.initial_command
-  rig
+  Rig.held_at(settings, 0.0, strength_ratio).reseeded(edit rng)
 }
 
 // Holds a target of 0 for this many of the observer's settling times, at its top speed.
@@ -78,10 +76,7 @@ test "it's logged once with a rough strength too" (seed: u32) {
 fn coarse_rig(edit rng: Rng, order: Int) -> Rig {
   var settings = copy log_rig(edit rng, order).controller.settings
   settings.sample_period = spread(edit rng, 0.1, 0.25) / settings.response_speed
-  var rig = Rig(settings, drawn_strength_ratio(edit rng, order))
-  rig.rng = random.new(rng.below(1_000_000))
-  rig.process.load = -settings.initial_command
-  rig
+  Rig.held_at(settings, 0.0, drawn_strength_ratio(edit rng, order)).reseeded(edit rng)
 }
 
 test "it's logged however far apart samples are, even after a much larger one" (seed: u32) {

@@ -14,7 +14,7 @@ fn jitter_rig(edit rng: Rng, order: Int) -> Rig {
     jitter_share: spread(edit rng, 0.001, 0.03),
   }
 
-  Rig { ..Rig.held_at(settings, 0.0), rng: random.new(rng.below(1_000_000)) }
+  Rig.held_at(settings, 0.0).reseeded(edit rng)
 }
 
 // The samples that noise is averaged over.
@@ -97,11 +97,7 @@ test "a load is canceled under noise that floors the observer, with a rough stre
   order = each(1..=2)
   var rng = random.new(seed)
   settings = drawn_machine(edit rng, order)
-  var rig = Rig {
-    ..Rig(settings, drawn_strength_ratio(edit rng, order)),
-    rng: random.new(rng.below(1_000_000)),
-  }
-
+  var rig = Rig(settings, drawn_strength_ratio(edit rng, order)).reseeded(edit rng)
   rig.noise = 2.0 * noise_that_slows_to(settings, settings.min_observer_speed)
   rig.process.load = 0.6 * (rng.float() - 0.5) * range_of(settings) - settings.initial_command
   samples = samples_in(settings, 40.0, settings.response_speed)

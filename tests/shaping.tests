@@ -30,8 +30,7 @@ test "a jump in the target doesn't make the command jump" {
 }
 
 test "the path starts from the first reading" {
-  var rig = Rig(usual_settings(2))
-  rig.process.state[0] = 20.0
+  var rig = Rig.held_at(usual_settings(2), 20.0)
   rig.step(target: 80.0)
   expect rig.controller.shaped_target().is_near(20.0, 1e-12)
 }
@@ -46,8 +45,8 @@ test "a first-order process runs flat out to a far target, and stops there" {
 }
 
 test "a heavy weight is lowered no faster than it can be stopped" {
-  var rig = Rig(Settings { ..usual_settings(2), initial_command: 0.85 }, each(0.5, 1.0, 2.0))
-  rig.process.load = -0.85
+  settings = Settings { ..usual_settings(2), initial_command: 0.85 }
+  var rig = Rig.held_at(settings, 0.0, strength_ratio: each(0.5, 1.0, 2.0))
   expect rig.run(target: -30.0, samples: 4000).all(height => height >= -30.01)
   expect rig.process.output().is_near(-30.0, 1e-6)
 }

@@ -56,7 +56,7 @@ fn strained_rig(edit rng: Rng, order: Int, heaviest: F64) -> Rig {
     settings.max_command_rate = reach * settings.response_speed / spread(edit rng, 1.0, 30.0)
   }
 
-  Rig { ..Rig.held_at(settings, 0.0), rng: random.new(rng.below(1_000_000)) }
+  Rig.held_at(settings, 0.0).reseeded(edit rng)
 }
 
 // Runs one sample, and returns the speed up (1) or down (-1).

@@ -6,9 +6,7 @@ import ./helpers/rig { Rig }
 
 // A machine that's holding its load at 0, and whose strength is known to within 10%.
 fn well_known(settings: Settings, strength_ratio: F64 = 1.0) -> Rig {
-  var rig = Rig(Settings { ..settings, strength_tolerance: 1.1 }, strength_ratio)
-  rig.process.load = -settings.initial_command
-  rig
+  Rig.held_at(Settings { ..settings, strength_tolerance: 1.1 }, 0.0, strength_ratio)
 }
 
 // The winch sets off for 10 m at 2 s, and 100 N drops off at 3 s. Returns the commands up to 20 s.

@@ -53,9 +53,7 @@ pub fn motion_rig(edit rng: Rng, order: Int) -> Rig {
       spread(edit rng, 0.5, 5.0) * range_of(settings) * settings.response_speed
   }
 
-  var rig = Rig(settings, drawn_strength_ratio(edit rng, order))
-  rig.process.load = -settings.initial_command
-  rig
+  Rig.held_at(settings, 0.0, drawn_strength_ratio(edit rng, order))
 }
 
 // A machine with a rough strength that's holding its load at 0. It has a limit of `slowest` to

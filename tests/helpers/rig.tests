@@ -1,7 +1,7 @@
 // A controller wired to a simulated process.
 
 import adrc { Controller, Settings }
-import random
+import random { Rng }
 import ./process { Process }
 import ./scales { share_of_limit }
 
@@ -11,7 +11,7 @@ pub data Rig {
 
   // The standard deviation of the white noise that's added to each reading.
   noise: F64 = 0.0,
-  rng: random.Rng = random.new(1),
+  rng: Rng = random.new(1),
 }
 
 // The process is `strength_ratio` times as strong as the controller is told.
@@ -24,11 +24,16 @@ pub fn Rig.new(settings: Settings, strength_ratio: F64 = 1.0) -> Rig {
 }
 
 // The process starts at this position, under the load that the initial command balances.
-pub fn Rig.held_at(settings: Settings, position: F64) -> Rig {
-  var rig = Rig(settings)
+pub fn Rig.held_at(settings: Settings, position: F64, strength_ratio: F64 = 1.0) -> Rig {
+  var rig = Rig(settings, strength_ratio)
   rig.process.state[0] = position
   rig.process.load = -settings.initial_command
   rig
+}
+
+// The same rig, with a drawn seed for its noise.
+pub fn Rig.reseeded(self, edit rng: Rng) -> Rig {
+  Rig { ..self, rng: random.new(rng.below(1_000_000)) }
 }
 
 // Returns the process's output after the sample.

@@ -9,10 +9,7 @@ pub data Trip { rig: Rig, positions: List<F64>, commands: List<F64> = [] }
 
 // The process starts at rest, under the load that the initial command balances.
 pub fn Trip.new(settings: Settings, strength_ratio: F64 = 1.0, start: F64 = 0.0) -> Trip {
-  var rig = Rig(settings, strength_ratio)
-  rig.process.state[0] = start
-  rig.process.load = -settings.initial_command
-  Trip { rig, positions: [start] }
+  Trip { rig: Rig.held_at(settings, start, strength_ratio), positions: [start] }
 }
 
 pub fn Trip.step(edit self, target: F64) {
