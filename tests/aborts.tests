@@ -2,6 +2,7 @@
 
 import adrc { Settings }
 import ./helpers/machines { gimbal, winch }
+import ./helpers/measures { largest_step, reversals }
 import ./helpers/rig { Rig }
 
 // Sets off for a target, takes a new load at 2 s, and is sent back to 0 at 4 s. Returns the heights
@@ -67,42 +68,21 @@ test "a winch that's too fast to stop at its new target brakes hard, and comes b
 
 test "the command doesn't chatter in an abort" {
   var rig = snagged_winch(Settings { ..winch, max_command_rate: each(2000.0, F64.infinity()) })
-  var last_step = 0.0, reversals = 0
-  for _ in 0..10_000 {
-    previous = rig.controller.command()
-    rig.step(target: 0.0)
-    step = rig.controller.command() - previous
-    if step * last_step < -1e-4 { reversals += 1 }
-    last_step = step
-  }
-
-  expect reversals <= 2
-}
-
-// The most that the command changes in a sample, as it follows these targets.
-fn largest_step(edit rig: Rig, targets: [F64]) -> F64 {
-  var largest = 0.0
-  for target in targets {
-    previous = rig.controller.command()
-    rig.step(target)
-    largest = max(largest, (rig.controller.command() - previous).abs())
-  }
-
-  largest
+  expect reversals(rig.commands_for(List.filled(10_000, 0.0)), least: 0.01) <= 2
 }
 
 test "an abort that's in no danger stays smooth" {
   var rig = Rig.held_at(Settings { ..winch, max_command_rate: F64.infinity() }, 0.0)
   abort_at = each(500, 1000, 2000)
   targets = List.filled_by(10_000, sample => if sample < abort_at { 30.0 } else { 0.0 })
-  expect largest_step(edit rig, targets) < 7.0
+  expect largest_step(rig.commands_for(targets)) < 7.0
 }
 
 test "a target that swings to and fro doesn't jolt the command, even if it moves in steps" {
   var rig = Rig(gimbal)
   hold = each(1, 20)
   targets = List.filled_by(3000, sample => 0.5 * (0.008 * F64(sample - sample % hold)).sin())
-  expect largest_step(edit rig, targets) < 0.005
+  expect largest_step(rig.commands_for(targets)) < 0.005
 }
 
 // The brakes could just stop it, but would fling it to where an F64's rounding is heavy noise.

@@ -3,10 +3,11 @@
 import random { Rng }
 import ./helpers/drawn { drawn_limits, motion_rig, spread }
 import ./helpers/machines { winch }
+import ./helpers/measures { allowed_overshoot, highest, lowest, stays_calm }
 import ./helpers/models { stopping_point }
 import ./helpers/rig { Rig, edge_limits_toward }
 import ./helpers/scales { response_samples, usual_move }
-import ./helpers/trips { Trip, highest, lowest }
+import ./helpers/trips { Trip }
 
 // The winch sets off for a target, and is called back to 0 at 0.5 s. It gets these limits `delay`
 // samples after that.
@@ -85,24 +86,22 @@ fn try_both_changes(seed: Int, order: Int) {
   way = (target - rig.process.output()).sign()
   distance = way * (target - rig.process.output())
 
-  // This gap, and the margins below, are what a new target gets in drawn_interruptions.tests.
+  // Like any new target in these tests, it has to leave a usual move to spare.
   can_stop = way * (target - stopping_point(rig, way)) > move
 
   // A path turns round gently, and more so for a far target. Above order 2, a stop can fling it.
   turn = way * (rig.process.output() - stopping_point(rig, -way))
   farthest = if order <= 2 { 1.25 * distance + 5.0 * turn + 2.5 * move } else { F64.infinity() }
 
-  var longest = 0.0, calm = 0
+  var longest = 0.0
   stay = response_samples(settings, 2.0 * span)
-  for _ in 0..response_samples(settings, 1000.0 * F64(order)) {
+  expect stays_calm(stay, within: response_samples(settings, 1000.0 * F64(order)), () => {
     left = way * (target - rig.step(target))
     longest = max(longest, left)
-    if can_stop { expect -0.01 * longest - 0.2 * move < left < farthest }
-    calm = if left.abs() < 1e-4 * max(longest, length) { calm + 1 } else { 0 }
-    if calm == stay { break }
-  }
+    if can_stop { expect -allowed_overshoot(longest, move) < left < farthest }
+    left.abs() < 1e-4 * max(longest, length)
+  })
 
-  expect calm == stay
   expect rig.controller.load_changes() == []
 }
 

@@ -2,8 +2,9 @@ import adrc { Settings }
 import random
 import ./helpers/drawn { drawn_machine, drawn_strength_ratio, spread }
 import ./helpers/machines { gimbal, usual_settings, winch }
+import ./helpers/measures { stays_calm }
 import ./helpers/rig { Rig }
-import ./helpers/scales { range_of, samples_in, usual_move }
+import ./helpers/scales { range_of, response_samples, usual_move }
 
 test "a steady load is found and canceled, with the strength wrong by a factor of two" {
   var rig = Rig(usual_settings(each(1, 2)), strength_ratio: each(0.5, 1.0, 2.0))
@@ -78,14 +79,9 @@ test "any machine cancels a load, with a rough strength and a tight rate limit" 
 
   // The time that's allowed is about twice the longest that has been seen.
   patience = 6.0 * F64(order) * (ramp + 6.0) / (1.0 - weight)
-  stay = samples_in(settings, 20.0, settings.response_speed)
-  var calm = 0
-  for _ in 0..samples_in(settings, patience, settings.response_speed) + stay {
-    calm = if rig.step(target).is_near(target, 1e-6 * move) { calm + 1 } else { 0 }
-    if calm == stay { break }
-  }
-
-  expect calm == stay
+  stay = response_samples(settings, 20.0)
+  within = response_samples(settings, patience) + stay
+  expect stays_calm(stay, within, () => rig.step(target).is_near(target, 1e-6 * move))
   expect rig.controller.disturbance().is_near(rig.process.load, 1e-3 * reach)
 }
 

@@ -2,8 +2,9 @@
 
 import adrc { Settings }
 import ./helpers/machines { heater, limited_winch, usual_settings, winch }
+import ./helpers/measures { highest }
 import ./helpers/rig { Rig }
-import ./helpers/trips { Trip, heat, highest }
+import ./helpers/trips { Trip, heat }
 
 // A winch whose motor is only good for 250 N from 1 s on, and that's sent up 10 m at 2 s.
 fn hot_lift(until: F64, strength_ratio: F64 = 1.0) -> Trip {

@@ -2,8 +2,9 @@
 
 import adrc { Settings }
 import ./helpers/machines { gimbal, limited_winch, usual_settings }
+import ./helpers/measures { highest, largest_step, lowest }
 import ./helpers/rig { Rig }
-import ./helpers/trips { Trip, highest, lowest }
+import ./helpers/trips { Trip }
 
 test "a winch cruises up and down at its limits, and stops at each target" {
   (ratio, margin) = each((1.0, 1.01), (0.5, 1.05), (2.0, 1.05))
@@ -63,7 +64,7 @@ test "every order cruises at its limit" {
 test "a move speeds up smoothly and promptly, however far its target is" {
   var trip = Trip(Settings { ..usual_settings(each(1..=6)), max_rise_rate: 0.5 })
   trip.run(target: each(20.0, 1e12), until: 10.0)
-  expect trip.commands[0] < 0.01 and trip.largest_step() < 0.01
+  expect trip.commands[0] < 0.01 and largest_step(trip.commands) < 0.01
   expect lowest(trip.speeds(7.0, 10.0)) >= 0.49
 }
 

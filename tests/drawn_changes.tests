@@ -6,7 +6,7 @@ import random { Rng }
 import ./helpers/drawn { drawn_machine, drawn_strength_ratio, spread }
 import ./helpers/models { noise_that_slows_to, settling }
 import ./helpers/rig { Rig }
-import ./helpers/scales { range_of, samples_in, usual_move, usual_speed }
+import ./helpers/scales { range_of, response_samples, usual_move, usual_speed }
 
 fn top_settling(settings: Settings) -> Int { settling(settings, settings.observer_speed) }
 
@@ -216,7 +216,7 @@ test "long moves aren't logged, and don't move the estimate" (seed: u32) {
   wait(edit rig, 2.1)
   for _ in 0..4 {
     target = rng.normal() * spread(edit rng, 1.0, 100.0) * usual_move(settings)
-    for _ in 0..samples_in(settings, spread(edit rng, 1.0, 10.0), settings.response_speed) {
+    for _ in 0..response_samples(settings, spread(edit rng, 1.0, 10.0)) {
       rig.step(target)
       if ratio == 1.0 {
         expect rig.controller.disturbance().is_near(rig.process.load, 1e-6 * range_of(settings))
@@ -236,7 +236,7 @@ test "an overload is logged once, and the limits that it leads to aren't" (seed:
   wait(edit rig, 2.1)
   step = either_way(edit rng) * spread(edit rng, 0.6, 2.0) * range_of(settings)
   rig.process.load += step
-  rig.run(target: 0.0, samples: samples_in(settings, 20.0, settings.response_speed))
+  rig.run(target: 0.0, samples: response_samples(settings, 20.0))
   expect rig.controller.command()
     == if step > 0.0 { settings.min_command } else { settings.max_command }
   expect rig.controller.load_changes().size == 1
@@ -285,7 +285,7 @@ test "a step during a move is logged, if no strength in the tolerance explains i
   settings = rig.controller.settings
   wait(edit rig, 2.1)
   target = far_target(edit rng, settings)
-  rig.run(target, samples_in(settings, 8.0 * rng.float(), settings.response_speed))
+  rig.run(target, response_samples(settings, 8.0 * rng.float()))
 
   // Two strengths in the tolerance disagree by at most this share of a change in the whole push,
   // which is at most the step plus the command's range.
@@ -311,7 +311,7 @@ test "no move or limit is logged while the strength is within any tolerance" (se
   wait(edit rig, 2.1)
   for _ in 0..4 {
     duration = spread(edit rng, 1.0, 10.0)
-    rig.run(far_target(edit rng, settings), samples_in(settings, duration, settings.response_speed))
+    rig.run(far_target(edit rng, settings), response_samples(settings, duration))
   }
 
   expect rig.controller.load_changes() == []
@@ -327,7 +327,7 @@ test "nor is keeping to speed limits, or changing them" (seed: u32) {
     rise = spread(edit rng, 0.01, 10.0) * usual_speed(settings)
     rig.controller.set_speed_limits(rise, rise * spread(edit rng, 0.1, 10.0))
     if rng.chance(0.6) { target = far_target(edit rng, settings) }
-    rig.run(target, samples_in(settings, spread(edit rng, 1.0, 10.0), settings.response_speed))
+    rig.run(target, response_samples(settings, spread(edit rng, 1.0, 10.0)))
   }
 
   expect rig.controller.load_changes() == []
@@ -342,7 +342,7 @@ test "a step while cruising is logged just as it is at rest" (seed: u32) {
   target = either_way(edit rng) * 1e4 * usual_move(settings)
   step =
     either_way(edit rng) * spread(edit rng, 1.25 * threshold(settings), 0.3 * range_of(settings))
-  samples = samples_in(settings, 20.0, settings.response_speed)
+  samples = response_samples(settings, 20.0)
   for load in [resting.process.load, resting.process.load + step] {
     resting.process.load = load
     cruising.process.load = load

@@ -2,6 +2,7 @@
 
 import random { Rng }
 import ./helpers/drawn { motion_rig, spread }
+import ./helpers/measures { allowed_overshoot, stays_calm }
 import ./helpers/models { stopping_point }
 import ./helpers/rig { Rig }
 import ./helpers/scales { range_of, response_samples, samples_in, usual_move }
@@ -45,16 +46,12 @@ test "a move stops at any target that its actuator can stop at, whatever it inte
   gap = max(spread(edit rng, 0.01, 2.0) * span.powi(order), 1.0) * move
   target = stopping_point(rig, way) + way * gap
 
-  // The estimate trails a rough strength, which can cost a little of a usual move.
-  var longest = 0.0, calm = 0
+  var longest = 0.0
   stay = response_samples(settings, 2.0 * span)
-  for _ in 0..response_samples(settings, 1000.0 * F64(order)) {
+  expect stays_calm(stay, within: response_samples(settings, 1000.0 * F64(order)), () => {
     left = way * (target - rig.step(target))
     longest = max(longest, left)
-    expect left > -0.01 * longest - 0.2 * move
-    calm = if left.abs() < 1e-4 * longest { calm + 1 } else { 0 }
-    if calm == stay { break }
-  }
-
-  expect calm == stay
+    expect left > -allowed_overshoot(longest, move)
+    left.abs() < 1e-4 * longest
+  })
 }

@@ -5,7 +5,7 @@ import random { Rng }
 import ./helpers/drawn { drawn_machine, drawn_strength_ratio, spread }
 import ./helpers/models { noise_that_slows_to }
 import ./helpers/rig { Rig }
-import ./helpers/scales { range_of, samples_in, usual_move }
+import ./helpers/scales { range_of, response_samples, samples_in, usual_move }
 
 // A machine with a drawn jitter share, that's holding its load at 0.
 fn jitter_rig(edit rng: Rng, order: Int) -> Rig {
@@ -100,7 +100,7 @@ test "a load is canceled under noise that floors the observer, with a rough stre
   var rig = Rig(settings, drawn_strength_ratio(edit rng, order)).reseeded(edit rng)
   rig.noise = 2.0 * noise_that_slows_to(settings, settings.min_observer_speed)
   rig.process.load = 0.6 * (rng.float() - 0.5) * range_of(settings) - settings.initial_command
-  samples = samples_in(settings, 40.0, settings.response_speed)
+  samples = response_samples(settings, 40.0)
   rig.run(target: 0.0, samples)
   errors = rig.run(target: 0.0, samples).map(output => output / rig.noise)
 

@@ -2,6 +2,7 @@
 
 import random
 import ./helpers/drawn { limited_rig, spread }
+import ./helpers/measures { stays_calm }
 import ./helpers/models { stopping_point }
 import ./helpers/rig { Rig, timed_step }
 import ./helpers/scales { limit_toward, range_of, response_samples, share_of_limit, usual_move }
@@ -81,14 +82,10 @@ test "a process that a load carries off is slowed to its limit, and ends at its 
   weight = rng.normal().sign() * rng.float() * if order <= 4 { 0.6 } else { 0.1 }
   rig.process.load += weight * range_of(settings) / 2.0
   rig.run(target, response_samples(settings, F64(3 * order + 2)))
-  var calm = 0
-  for _ in 0..response_samples(settings, 5000.0) {
+  expect stays_calm(stay: 300, within: response_samples(settings, 5000.0), () => {
     expect timed_step(edit rig, target) <= 1.01
-    calm = if rig.process.output().is_near(target, 1e-4 * stride) { calm + 1 } else { 0 }
-    if calm == 300 { break }
-  }
-
-  expect calm == 300
+    rig.process.output().is_near(target, 1e-4 * stride)
+  })
 }
 
 test "a move that interrupts a cruise stops at its target, even after a load" (seed: u32) {
@@ -113,15 +110,11 @@ test "a move that interrupts a cruise stops at its target, even after a load" (s
   new_way = rng.normal().sign()
   gap = (spread(edit rng, 0.1, 10.0) + F64(order)) * stride
   target = stopping_point(rig, new_way) + new_way * gap
-  var calm = 0
-  for _ in 0..response_samples(settings, 5000.0) {
+  expect stays_calm(stay: 300, within: response_samples(settings, 5000.0), () => {
     left = new_way * (target - rig.step(target))
     expect left > -0.1 * stride
-    calm = if left.abs() < 1e-4 * stride { calm + 1 } else { 0 }
-    if calm == 300 { break }
-  }
-
-  expect calm == 300
+    left.abs() < 1e-4 * stride
+  })
 }
 
 test "a process cruises at its limit against a spring, which the estimate trails" (seed: u32) {

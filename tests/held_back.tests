@@ -2,7 +2,8 @@
 
 import adrc { Settings }
 import ./helpers/machines { heater, limited_winch, usual_settings }
-import ./helpers/trips { Trip, dragged_winch, heat, highest, lowest }
+import ./helpers/measures { highest, lowest }
+import ./helpers/trips { Trip, dragged_winch, heat }
 
 test "a hook that has dragged doesn't race to catch up" {
   var trip = dragged_winch()

@@ -1,5 +1,6 @@
 import adrc { Settings }
 import ./helpers/machines { usual_settings }
+import ./helpers/measures { reversals }
 import ./helpers/rig { Rig }
 
 test "a command that's held back by its limits doesn't disturb the estimate" {
@@ -46,16 +47,9 @@ test "nor does it at higher orders, given the exact strength" {
 test "a command that's catching a load under a tight rate limit doesn't chatter" {
   var rig = Rig(Settings { ..usual_settings(each(1..=4)), max_command_rate: each(0.2, 1.0) })
   rig.process.load = each(0.1, 0.3, 0.6)
-  var last_step = 0.0, reversals = 0
-  for _ in 0..3000 {
-    previous = rig.controller.command()
-    rig.step(target: 0.0)
-    step = (rig.controller.command() - previous) / (rig.controller.settings.max_command_rate * 0.01)
-    if step * last_step < -0.01 { reversals += 1 }
-    last_step = step
-  }
-
-  expect reversals <= rig.controller.settings.order
+  settings = rig.controller.settings
+  least = 0.1 * settings.max_command_rate * settings.sample_period
+  expect reversals(rig.commands_for(List.filled(3000, 0.0)), least) <= settings.order
 }
 
 test "after an overload, the process comes back without overshooting" {

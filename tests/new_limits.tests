@@ -4,9 +4,10 @@ import adrc { Settings }
 import random
 import ./helpers/drawn { limited_rig, spread }
 import ./helpers/machines { heater, limited_winch, winch }
+import ./helpers/measures { highest, largest_step, lowest }
 import ./helpers/rig { Rig, timed_step }
 import ./helpers/scales { limit_toward, response_samples }
-import ./helpers/trips { Trip, dragged_winch, heat, highest, lowest }
+import ./helpers/trips { Trip, dragged_winch, heat }
 
 // A lift to 30 m, whose rise limit is 0.2 from 10 s to 20 s.
 fn creeping_lift(settings: Settings, is_set_each_time: Bool = false) -> Trip {
@@ -70,7 +71,7 @@ test "a winch that had no limit slows smoothly to one, and speeds up when it's l
   expect highest(trip.speeds(10.0, 40.0)) > 5.0 and highest(trip.positions) < 60.01
 
   // It needs no more than the usual winch's rate limit, and the rope never goes slack.
-  expect trip.largest_step() < 4.0 and lowest(trip.commands) > 50.0
+  expect largest_step(trip.commands) < 4.0 and lowest(trip.commands) > 50.0
 }
 
 test "so does one that has fallen behind its path" {
@@ -102,7 +103,7 @@ test "a limit that's turned up or down at every sample is followed" {
     if time > 3.0 { expect trip.rig.process.state[1].is_near(limit, 0.045) }
   }
 
-  expect trip.largest_step() < 1.0 and trip.rig.controller.load_changes() == []
+  expect largest_step(trip.commands) < 1.0 and trip.rig.controller.load_changes() == []
 }
 
 test "any machine settles at each new limit, logs nothing, and ends at its target" (seed: u32) {

@@ -2,8 +2,9 @@
 
 import adrc { Controller, Settings }
 import ./helpers/machines { gimbal, heater, limited_winch }
+import ./helpers/measures { highest, lowest }
 import ./helpers/rig { Rig }
-import ./helpers/trips { Trip, highest, lowest }
+import ./helpers/trips { Trip }
 
 const screened_winch = Settings { ..limited_winch, min_reading: -1.0, max_reading: 50.0 }
 

@@ -4,10 +4,11 @@ import adrc { Settings }
 import random
 import ./helpers/drawn { drawn_limits, motion_rig, spread }
 import ./helpers/machines { heater, usual_settings, winch }
+import ./helpers/measures { allowed_overshoot, highest, largest_step, lowest, stays_calm }
 import ./helpers/models { stopping_point }
 import ./helpers/rig { Rig, edge_limits_toward }
 import ./helpers/scales { response_samples, usual_move }
-import ./helpers/trips { Trip, heat, highest, lowest }
+import ./helpers/trips { Trip, heat }
 
 test "a winch whose limits narrow during a move keeps to its path, and stops at its target" {
   var trip = Trip(winch, strength_ratio: each(1.0, 0.5, 2.0))
@@ -32,7 +33,7 @@ test "a lift that loses its pull, and not its brakes, still stops smoothly" {
   trip.run(target: 30.0, until: 3.0)
   trip.rig.controller.set_command_limits(0.0, 210.0)
   trip.run(target: 30.0, until: 15.0)
-  expect trip.largest_step() < 4.0 and lowest(trip.commands) > 100.0
+  expect largest_step(trip.commands) < 4.0 and lowest(trip.commands) > 100.0
   expect trip.rig.process.output().is_near(30.0, 0.01)
 }
 
@@ -106,17 +107,14 @@ test "any move ends at its target, and doesn't pass it if the new limits can sto
   while not edge_limits_toward(edit rig.controller, low, high) { rig.step(target) }
   can_stop = way * (target - stopping_point(rig, way)) > 0.0
 
-  // These are the margins that a new target gets in drawn_interruptions.tests.
-  var longest = 0.0, calm = 0
+  var longest = 0.0
   stay = response_samples(settings, 2.0 * span)
-  for _ in 0..response_samples(settings, 1000.0 * F64(order)) {
+  expect stays_calm(stay, within: response_samples(settings, 1000.0 * F64(order)), () => {
     left = way * (target - rig.step(target))
     longest = max(longest, left)
-    if can_stop { expect left > -0.01 * longest - 0.2 * move }
-    calm = if left.abs() < 1e-4 * target.abs() { calm + 1 } else { 0 }
-    if calm == stay { break }
-  }
+    if can_stop { expect left > -allowed_overshoot(longest, move) }
+    left.abs() < 1e-4 * target.abs()
+  })
 
-  expect calm == stay
   expect rig.controller.load_changes() == []
 }

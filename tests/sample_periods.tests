@@ -4,6 +4,7 @@ import adrc { Settings }
 import random
 import ./helpers/drawn { drawn_machine, drawn_strength_ratio, spread }
 import ./helpers/machines { heater }
+import ./helpers/measures { stays_calm }
 import ./helpers/rig { Rig }
 import ./helpers/scales { range_of, response_samples, usual_move }
 import ./helpers/trips { Trip }
@@ -53,14 +54,9 @@ test "any machine within the advice settles, with a rough strength and any obser
   rig.process.load = 0.8 * (2.0 * rng.float() - 1.0) * reach - settings.initial_command
   move = usual_move(settings)
   target = rng.normal() * move
-  var calm = 0
   stay = response_samples(settings, 20.0)
-  for _ in 0..response_samples(settings, 5000.0) {
-    is_still = rig.step(target).is_near(target, 1e-6 * move)
+  expect stays_calm(stay, within: response_samples(settings, 5000.0), () => {
+    rig.step(target).is_near(target, 1e-6 * move)
       and rig.controller.command().is_near(-rig.process.load, 1e-4 * reach)
-    calm = if is_still { calm + 1 } else { 0 }
-    if calm == stay { break }
-  }
-
-  expect calm == stay
+  })
 }

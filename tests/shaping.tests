@@ -1,7 +1,8 @@
 import adrc { Settings }
 import ./helpers/machines { heater, usual_settings, winch }
+import ./helpers/measures { highest }
 import ./helpers/rig { Rig }
-import ./helpers/trips { Trip, heat, highest }
+import ./helpers/trips { Trip, heat }
 
 test "the process follows a path that runs straight to the target" {
   rate = each(0.5, F64.infinity())

@@ -4,10 +4,11 @@ import adrc { Settings }
 import random { Rng }
 import ./helpers/drawn { motion_rig, spread }
 import ./helpers/machines { usual_settings, winch }
+import ./helpers/measures { lowest, stays_calm }
 import ./helpers/models { noise_that_slows_to }
 import ./helpers/rig { Rig }
 import ./helpers/scales { range_of, response_samples, usual_move, usual_speed }
-import ./helpers/trips { Trip, lowest }
+import ./helpers/trips { Trip }
 
 const sluggish_winch = Settings { ..winch, max_command_rate: 200.0 }
 
@@ -91,17 +92,18 @@ fn try_slowing(edit rig: Rig, edit rng: Rng, shake: F64) {
   }
 
   limit_one_way(edit rig, way, limit)
-  var calm = 0
+  var has_arrived = false
   stay = response_samples(settings, 20.0)
-  for _ in 0..response_samples(settings, 5000.0) {
+  has_settled = stays_calm(stay, within: response_samples(settings, 5000.0), () => {
+    if has_arrived { return true }
     speed = speed_toward(edit rig, way, way * length)
     progress = way * rig.process.output() / length
     expect speed >= -shake and progress < 1.001
-    calm = if speed.is_near(limit, 0.01 * limit + shake) { calm + 1 } else { 0 }
-    if calm == stay or progress > 0.9999 { break }
-  }
+    has_arrived = progress > 0.9999
+    speed.is_near(limit, 0.01 * limit + shake)
+  })
 
-  expect calm == stay or way * rig.process.output() / length > 0.9999
+  expect has_settled or has_arrived
 }
 
 test "a lower limit never turns back a long move" (seed: u32) {

@@ -48,6 +48,17 @@ pub fn Rig.run(edit self, target: F64, samples: Size) -> ignorable List<F64> {
   List.filled_by(samples, _ => @step(target))
 }
 
+// Runs a sample for each target. Returns the command that it started with, and then each new one.
+pub fn Rig.commands_for(edit self, targets: [F64]) -> List<F64> {
+  var commands: List<F64> = [@controller.command()]
+  for target in targets {
+    @step(target)
+    commands.push(@controller.command())
+  }
+
+  commands
+}
+
 // Runs one sample, and returns the process's speed as a share of its limit.
 pub fn timed_step(edit rig: Rig, target: F64) -> F64 {
   before = rig.process.output()

@@ -2,6 +2,7 @@
 
 import adrc { Settings }
 import ./machines { limited_winch }
+import ./measures { steps }
 import ./rig { Rig }
 
 // `positions` has the starting point, and then the output after each sample.
@@ -38,18 +39,8 @@ pub fn Trip.places(self, from: F64, to: F64) -> [F64] {
 
 // The real change in position over each sample, divided by the sample period.
 pub fn Trip.speeds(self, from: F64, to: F64) -> List<F64> {
-  places = @places(from, to)
-  List.filled_by(places.size - 1, i => (places[i + 1] - places[i]) / @rig.process.period)
+  steps(@places(from, to)).map(step => step / @rig.process.period)
 }
-
-// The most that the command changed in a sample.
-pub fn Trip.largest_step(self) -> F64 {
-  highest(List.filled_by(@commands.size - 1, i => (@commands[i + 1] - @commands[i]).abs()))
-}
-
-pub fn highest(numbers: [F64]) -> F64 { numbers.max() else panic("no samples") }
-
-pub fn lowest(numbers: [F64]) -> F64 { numbers.min() else panic("no samples") }
 
 fn Trip.sample_at(self, seconds: F64) -> Int {
   (seconds / @rig.process.period).round().to_int() else panic("too long a run")
