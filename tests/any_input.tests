@@ -1,6 +1,6 @@
 // The rules have to hold even when the readings make no sense.
 
-import adrc { Controller, Settings }
+import adrc { BadSetting, Controller, Settings }
 import random { Rng }
 import ./helpers/machines { usual_settings }
 import ./helpers/rig { Rig }
@@ -46,7 +46,8 @@ fn wild_settings(edit rng: Rng, decades: F64) -> Settings {
   }
 }
 
-test "settings and inputs of any scale are refused, or keep the rules" (seed: u32) {
+// Draws settings, targets and readings of any scale, and calls `change_limits` before each update.
+fn try_any_scale(seed: u32, change_limits: fn(edit Controller, edit Rng, F64) fails BadSetting) {
   decades = each(3.0, 20.0, 110.0)
   var rng = random.new(seed)
   var controller = Controller(wild_settings(edit rng, decades)) catch _ { return }
@@ -54,21 +55,26 @@ test "settings and inputs of any scale are refused, or keep the rules" (seed: u3
   for _ in 0..300 {
     if rng.chance(0.05) { target = rng.normal() * magnitude(edit rng, decades) }
     if rng.chance(0.05) { reading = rng.normal() * magnitude(edit rng, decades) }
+    change_limits(edit controller, edit rng, decades)
     checked_update(edit controller, target, reading)
   }
 }
 
-test "so do speed limits of any scale, however often they change" (seed: u32) {
-  decades = each(3.0, 20.0, 110.0)
-  var rng = random.new(seed)
-  var controller = Controller(wild_settings(edit rng, decades)) catch _ { return }
-  var target = 0.0, reading = 0.0
-  for _ in 0..300 {
-    if rng.chance(0.05) { target = rng.normal() * magnitude(edit rng, decades) }
-    if rng.chance(0.05) { reading = rng.normal() * magnitude(edit rng, decades) }
+test "settings and inputs of any scale are refused, or keep the rules" (seed: u32) {
+  try_any_scale(seed, (_, _, _) => {})
+}
+
+test "speed limits of any scale keep the rules, however often they change" (seed: u32) {
+  try_any_scale(seed, (controller, rng, decades) => {
     if rng.chance(0.1) { set_wild_limits(edit controller, edit rng, decades) }
-    checked_update(edit controller, target, reading)
-  }
+  })
+}
+
+test "command limits of any scale keep the rules, however often they change" (seed: u32) {
+  try_any_scale(seed, (controller, rng, decades) => {
+    if rng.chance(0.005) { set_wild_limits(edit controller, edit rng, decades) }
+    while rng.chance(0.4) { try_wild_range(edit controller, edit rng, decades) }
+  })
 }
 
 fn set_wild_limits(edit controller: Controller, edit rng: Rng, decades: F64) {
@@ -82,20 +88,6 @@ fn set_wild_limits(edit controller: Controller, edit rng: Rng, decades: F64) {
   ]
 
   controller.set_speed_limits(any_of(edit rng, limits), any_of(edit rng, limits))
-}
-
-test "so do command limits of any scale, however often they change" (seed: u32) {
-  decades = each(3.0, 20.0, 110.0)
-  var rng = random.new(seed)
-  var controller = Controller(wild_settings(edit rng, decades)) catch _ { return }
-  var target = 0.0, reading = 0.0
-  for _ in 0..300 {
-    if rng.chance(0.05) { target = rng.normal() * magnitude(edit rng, decades) }
-    if rng.chance(0.05) { reading = rng.normal() * magnitude(edit rng, decades) }
-    if rng.chance(0.005) { set_wild_limits(edit controller, edit rng, decades) }
-    while rng.chance(0.4) { try_wild_range(edit controller, edit rng, decades) }
-    checked_update(edit controller, target, reading)
-  }
 }
 
 // An end of the range is often just where the command is, or as far as it can get in a sample.
