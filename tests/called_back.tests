@@ -3,7 +3,7 @@
 import random { Rng }
 import ./helpers/drawn { drawn_limits, motion_rig, spread }
 import ./helpers/machines { winch }
-import ./helpers/measures { allowed_overshoot, highest, lowest, stays_calm }
+import ./helpers/measures { Calm, allowed_overshoot, highest, lowest }
 import ./helpers/models { stopping_point }
 import ./helpers/rig { Rig, edge_limits_toward }
 import ./helpers/scales { response_samples, usual_move }
@@ -95,13 +95,15 @@ fn try_both_changes(seed: Int, order: Int) {
 
   var longest = 0.0
   stay = response_samples(settings, 2.0 * span)
-  expect stays_calm(stay, within: response_samples(settings, 1000.0 * F64(order)), () => {
+  var calm = Calm { stay, within: response_samples(settings, 1000.0 * F64(order)) }
+  while calm.is_awaited() {
     left = way * (target - rig.step(target))
     longest = max(longest, left)
     if can_stop { expect -allowed_overshoot(longest, move) < left < farthest }
-    left.abs() < 1e-4 * max(longest, length)
-  })
+    calm.note(left.abs() < 1e-4 * max(longest, length))
+  }
 
+  expect calm.has_lasted()
   expect rig.controller.load_changes() == []
 }
 

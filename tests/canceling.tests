@@ -2,7 +2,7 @@ import adrc { Settings }
 import random
 import ./helpers/drawn { drawn_machine, drawn_strength_ratio, spread }
 import ./helpers/machines { gimbal, usual_settings, winch }
-import ./helpers/measures { stays_calm }
+import ./helpers/measures { Calm }
 import ./helpers/rig { Rig }
 import ./helpers/scales { range_of, response_samples, usual_move }
 
@@ -80,8 +80,9 @@ test "any machine cancels a load, with a rough strength and a tight rate limit" 
   // The time that's allowed is about twice the longest that has been seen.
   patience = 6.0 * F64(order) * (ramp + 6.0) / (1.0 - weight)
   stay = response_samples(settings, 20.0)
-  within = response_samples(settings, patience) + stay
-  expect stays_calm(stay, within, () => rig.step(target).is_near(target, 1e-6 * move))
+  var calm = Calm { stay, within: response_samples(settings, patience) + stay }
+  while calm.is_awaited() { calm.note(rig.step(target).is_near(target, 1e-6 * move)) }
+  expect calm.has_lasted()
   expect rig.controller.disturbance().is_near(rig.process.load, 1e-3 * reach)
 }
 

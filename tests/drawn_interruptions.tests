@@ -2,7 +2,7 @@
 
 import random { Rng }
 import ./helpers/drawn { motion_rig, spread }
-import ./helpers/measures { allowed_overshoot, stays_calm }
+import ./helpers/measures { Calm, allowed_overshoot }
 import ./helpers/models { stopping_point }
 import ./helpers/rig { Rig }
 import ./helpers/scales { range_of, response_samples, samples_in, usual_move }
@@ -48,10 +48,13 @@ test "a move stops at any target that its actuator can stop at, whatever it inte
 
   var longest = 0.0
   stay = response_samples(settings, 2.0 * span)
-  expect stays_calm(stay, within: response_samples(settings, 1000.0 * F64(order)), () => {
+  var calm = Calm { stay, within: response_samples(settings, 1000.0 * F64(order)) }
+  while calm.is_awaited() {
     left = way * (target - rig.step(target))
     longest = max(longest, left)
     expect left > -allowed_overshoot(longest, move)
-    left.abs() < 1e-4 * longest
-  })
+    calm.note(left.abs() < 1e-4 * longest)
+  }
+
+  expect calm.has_lasted()
 }

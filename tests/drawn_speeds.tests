@@ -2,7 +2,7 @@
 
 import random
 import ./helpers/drawn { limited_rig, spread }
-import ./helpers/measures { stays_calm }
+import ./helpers/measures { Calm }
 import ./helpers/models { stopping_point }
 import ./helpers/rig { Rig, timed_step }
 import ./helpers/scales { limit_toward, range_of, response_samples, share_of_limit, usual_move }
@@ -82,10 +82,13 @@ test "a process that a load carries off is slowed to its limit, and ends at its 
   weight = rng.normal().sign() * rng.float() * if order <= 4 { 0.6 } else { 0.1 }
   rig.process.load += weight * range_of(settings) / 2.0
   rig.run(target, response_samples(settings, F64(3 * order + 2)))
-  expect stays_calm(stay: 300, within: response_samples(settings, 5000.0), () => {
+  var calm = Calm { stay: 300, within: response_samples(settings, 5000.0) }
+  while calm.is_awaited() {
     expect timed_step(edit rig, target) <= 1.01
-    rig.process.output().is_near(target, 1e-4 * stride)
-  })
+    calm.note(rig.process.output().is_near(target, 1e-4 * stride))
+  }
+
+  expect calm.has_lasted()
 }
 
 test "a move that interrupts a cruise stops at its target, even after a load" (seed: u32) {
@@ -110,11 +113,14 @@ test "a move that interrupts a cruise stops at its target, even after a load" (s
   new_way = rng.normal().sign()
   gap = (spread(edit rng, 0.1, 10.0) + F64(order)) * stride
   target = stopping_point(rig, new_way) + new_way * gap
-  expect stays_calm(stay: 300, within: response_samples(settings, 5000.0), () => {
+  var calm = Calm { stay: 300, within: response_samples(settings, 5000.0) }
+  while calm.is_awaited() {
     left = new_way * (target - rig.step(target))
     expect left > -0.1 * stride
-    left.abs() < 1e-4 * stride
-  })
+    calm.note(left.abs() < 1e-4 * stride)
+  }
+
+  expect calm.has_lasted()
 }
 
 test "a process cruises at its limit against a spring, which the estimate trails" (seed: u32) {

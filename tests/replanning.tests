@@ -4,7 +4,7 @@ import adrc { Settings }
 import random
 import ./helpers/drawn { drawn_limits, motion_rig, spread }
 import ./helpers/machines { heater, usual_settings, winch }
-import ./helpers/measures { allowed_overshoot, highest, largest_step, lowest, stays_calm }
+import ./helpers/measures { Calm, allowed_overshoot, highest, largest_step, lowest }
 import ./helpers/models { stopping_point }
 import ./helpers/rig { Rig, edge_limits_toward }
 import ./helpers/scales { response_samples, usual_move }
@@ -109,12 +109,14 @@ test "any move ends at its target, and doesn't pass it if the new limits can sto
 
   var longest = 0.0
   stay = response_samples(settings, 2.0 * span)
-  expect stays_calm(stay, within: response_samples(settings, 1000.0 * F64(order)), () => {
+  var calm = Calm { stay, within: response_samples(settings, 1000.0 * F64(order)) }
+  while calm.is_awaited() {
     left = way * (target - rig.step(target))
     longest = max(longest, left)
     if can_stop { expect left > -allowed_overshoot(longest, move) }
-    left.abs() < 1e-4 * target.abs()
-  })
+    calm.note(left.abs() < 1e-4 * target.abs())
+  }
 
+  expect calm.has_lasted()
   expect rig.controller.load_changes() == []
 }

@@ -4,7 +4,7 @@ import adrc { Settings }
 import random
 import ./helpers/drawn { drawn_machine, drawn_strength_ratio, spread }
 import ./helpers/machines { heater }
-import ./helpers/measures { stays_calm }
+import ./helpers/measures { Calm }
 import ./helpers/rig { Rig }
 import ./helpers/scales { range_of, response_samples, usual_move }
 import ./helpers/trips { Trip }
@@ -55,8 +55,11 @@ test "any machine within the advice settles, with a rough strength and any obser
   move = usual_move(settings)
   target = rng.normal() * move
   stay = response_samples(settings, 20.0)
-  expect stays_calm(stay, within: response_samples(settings, 5000.0), () => {
-    rig.step(target).is_near(target, 1e-6 * move)
-      and rig.controller.command().is_near(-rig.process.load, 1e-4 * reach)
-  })
+  var calm = Calm { stay, within: response_samples(settings, 5000.0) }
+  while calm.is_awaited() {
+    is_there = rig.step(target).is_near(target, 1e-6 * move)
+    calm.note(is_there and rig.controller.command().is_near(-rig.process.load, 1e-4 * reach))
+  }
+
+  expect calm.has_lasted()
 }

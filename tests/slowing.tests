@@ -4,7 +4,7 @@ import adrc { Settings }
 import random { Rng }
 import ./helpers/drawn { motion_rig, spread }
 import ./helpers/machines { usual_settings, winch }
-import ./helpers/measures { lowest, stays_calm }
+import ./helpers/measures { Calm, lowest }
 import ./helpers/models { noise_that_slows_to }
 import ./helpers/rig { Rig }
 import ./helpers/scales { range_of, response_samples, usual_move, usual_speed }
@@ -92,18 +92,17 @@ fn try_slowing(edit rig: Rig, edit rng: Rng, shake: F64) {
   }
 
   limit_one_way(edit rig, way, limit)
-  var has_arrived = false
   stay = response_samples(settings, 20.0)
-  has_settled = stays_calm(stay, within: response_samples(settings, 5000.0), () => {
-    if has_arrived { return true }
+  var calm = Calm { stay, within: response_samples(settings, 5000.0) }
+  while calm.is_awaited() {
     speed = speed_toward(edit rig, way, way * length)
     progress = way * rig.process.output() / length
     expect speed >= -shake and progress < 1.001
-    has_arrived = progress > 0.9999
-    speed.is_near(limit, 0.01 * limit + shake)
-  })
+    if progress > 0.9999 { return }
+    calm.note(speed.is_near(limit, 0.01 * limit + shake))
+  }
 
-  expect has_settled or has_arrived
+  expect calm.has_lasted()
 }
 
 test "a lower limit never turns back a long move" (seed: u32) {

@@ -23,16 +23,16 @@ pub fn reversals(commands: [F64], least: F64) -> Int {
   count
 }
 
-// Calls `run_sample` up to `within` times. Returns true as soon as it has said that the process is
-// calm for `stay` samples in a row.
-pub fn stays_calm<E>(stay: Int, within: Int, run_sample: fn() -> Bool fails E) -> Bool fails E {
-  var calm = 0
-  for _ in 0..within {
-    calm = if run_sample() { calm + 1 } else { 0 }
-    if calm == stay { return true }
-  }
+// A wait of up to `within` samples, for the process to be calm for `stay` of them in a row.
+pub data Calm { stay: Int, within: Int, waited: Int = 0, streak: Int = 0 }
 
-  false
+pub fn Calm.has_lasted(self) -> Bool { @streak == @stay }
+
+pub fn Calm.is_awaited(self) -> Bool { @waited < @within and not @has_lasted() }
+
+pub fn Calm.note(edit self, is_calm: Bool) {
+  @waited += 1
+  @streak = if is_calm { @streak + 1 } else { 0 }
 }
 
 // How far an interrupted move may pass its target, as NOTES.md has it. `longest` is its farthest
