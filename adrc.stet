@@ -191,7 +191,6 @@ pub fn Controller.set_speed_limits(edit self, max_rise_rate: F64, max_fall_rate:
   }
 
   estimate = @observer.estimate
-  push = @command() + @disturbance()
   is_lower = max_rise_rate < @settings.max_rise_rate or max_fall_rate < @settings.max_fall_rate
   @settings.max_rise_rate = max_rise_rate
   @settings.max_fall_rate = max_fall_rate
@@ -199,7 +198,9 @@ pub fn Controller.set_speed_limits(edit self, max_rise_rate: F64, max_fall_rate:
 
   // A process that the old limits kept from its path would leap after it. One that's now too fast
   // has to start slowing from the push that it really has.
-  if @governor.is_holding or @profile.is_too_fast(limits) { @profile.rejoin(estimate, push) }
+  if @governor.is_holding or @profile.is_too_fast(limits) {
+    @profile.restart(:new_limits, estimate, @actuator)
+  }
 
   pace = @settings.pace(@settings.response_speed)
   if is_lower and @approach.is_under_way(estimate, pace, @actuator) { @governor.note_lower_limit() }
@@ -257,7 +258,7 @@ pub fn Controller.set_command_limits(edit self, min_command: F64, max_command: F
   estimate = @observer.estimate
   pace = @settings.pace(@settings.response_speed)
   if @profile.would_leap(estimate, pace, before, after: @actuator) {
-    @profile.rejoin(estimate, @command() + @disturbance())
+    @profile.restart(:new_limits, estimate, @actuator)
   }
 
   @profile.fit_to(@actuator, @disturbance())
@@ -367,7 +368,7 @@ fn Controller.steer(edit self, target: F64) -> F64 {
   // The path keeps up with a process that's steered directly, so that it can take over again.
   if @approach.steer(@observer.estimate, pace, @actuator) is some(direct) {
     push = @governor.limit(direct, @observer.estimate, pace, @actuator)
-    @profile.rejoin(@observer.estimate, min(max(push, -spare.push), spare.push))
+    @profile.restart(:steered(push), @observer.estimate, @actuator)
     return push - @disturbance()
   }
 
@@ -400,7 +401,7 @@ fn Controller.govern(edit self, wanted: F64, target: F64, pace: F64) -> F64 {
   is_astray =
     @approach.is_interruption and @profile.is_astray(estimate.terms[0], target, pace, limits)
   if is_slowing or is_astray or push != allowed {
-    @profile.rejoin(estimate, @actuator.within_room(push, @disturbance()))
+    @profile.restart(:governed(push), estimate, @actuator)
   }
 
   push

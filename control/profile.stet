@@ -31,8 +31,33 @@ pub fn Profile.new(order: Order) -> Profile { Profile { path: Chain(order) } }
 
 pub fn Profile.start_at(edit self, reading: F64) { @path.terms[0] = reading }
 
-// Puts the path where the process is, and has it go on from there with this push.
-pub fn Profile.rejoin(edit self, process: Chain, push: F64) {
+// Why a path has to start again from the process. `steered` and `governed` hold the push that the
+// process is about to be given.
+pub type Restart = new_limits | steered(F64) | governed(F64)
+
+// Puts the path where the process is, with a push that suits the cause.
+pub fn Profile.restart(edit self, cause: Restart, process: Chain, actuator: Actuator) {
+  disturbance = process.push()
+  push = match cause {
+    // This is the push that the process really has, so the command carries on without a jump.
+    :new_limits => actuator.command + disturbance
+
+    // Direct steering may brake with all of one side's room. The path that takes over has to undo
+    // its push with the other side's, so it only gets what's spare on both.
+    :steered(push) => {
+      spare = actuator.spare(disturbance).push
+      min(max(push, -spare), spare)
+    }
+
+    // This path's push is the next one that's asked for, so it keeps all that there's room for. It
+    // mustn't build on a push that the actuator can't give.
+    :governed(push) => actuator.within_room(push, disturbance)
+  }
+
+  @rejoin(process, push)
+}
+
+fn Profile.rejoin(edit self, process: Chain, push: F64) {
   @path = process
   @path.terms[process.order] = push
 }
