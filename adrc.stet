@@ -15,6 +15,7 @@ import ./control/load_watch { LoadWatch, Observation, are_apart }
 import ./control/noise { NoiseGauge, jitter_at_speed, speed_for_jitter }
 import ./control/observer { Gains, Observer }
 import ./control/profile { Profile }
+import ./control/slowing { Slowing }
 import ./settings as setup
 
 pub type Settings = setup.Settings
@@ -55,6 +56,7 @@ pub type Controller {
   profile: Profile,
   approach: Approach,
   governor: Governor,
+  slowing: Slowing,
   loads: LoadWatch,
 }
   claim @order == @settings.order
@@ -100,6 +102,7 @@ pub fn Controller.new(settings: Settings) -> Controller fails BadSetting {
     profile: Profile(order),
     approach: Approach(),
     governor: Governor(order, settings.speed_limits()),
+    slowing: Slowing(),
     loads: LoadWatch(order, disturbance, threshold, settings.strength_tolerance),
   }
 }
@@ -183,6 +186,7 @@ pub fn Controller.set_speed_limits(edit self, max_rise_rate: F64, max_fall_rate:
     settings: @settings,
     profile: @profile,
     governor: @governor,
+    slowing: @slowing,
   })
 
   setup.check_speed_limits(max_rise_rate, max_fall_rate)
@@ -190,21 +194,20 @@ pub fn Controller.set_speed_limits(edit self, max_rise_rate: F64, max_fall_rate:
     return
   }
 
-  estimate = @observer.estimate
   is_lower = max_rise_rate < @settings.max_rise_rate or max_fall_rate < @settings.max_fall_rate
   @settings.max_rise_rate = max_rise_rate
   @settings.max_fall_rate = max_fall_rate
-  limits = @settings.speed_limits()
+  before = @governor
+  @governor.set_limits(@settings.speed_limits())
 
-  // A process that the old limits kept from its path would leap after it. One that's now too fast
-  // has to start slowing from the push that it really has.
-  if @governor.is_holding or @profile.is_too_fast(limits) {
+  estimate = @observer.estimate
+  if @slowing.needs_new_path(@profile, @governor.limits) {
     @profile.restart(:new_limits, estimate, @actuator)
   }
 
   pace = @settings.pace(@settings.response_speed)
-  if is_lower and @approach.is_under_way(estimate, pace, @actuator) { @governor.note_lower_limit() }
-  @governor.set_limits(limits, estimate, pace, @actuator)
+  is_lowered_in_move = is_lower and @approach.is_under_way(estimate, pace, @actuator)
+  @slowing.note_new_limits(before, after: @governor, is_lowered_in_move, estimate, pace, @actuator)
 }
 
 // Sets both of the command's limits, which apply from the next update. `settings` shows the ones in
@@ -324,6 +327,7 @@ fn Controller.start_over(edit self, reading: F64) {
   @profile = Profile(@order)
   @approach = Approach()
   @governor = Governor(@order, @governor.limits)
+  @slowing = Slowing()
   @loads.start_over(disturbance)
   @start_at(reading)
   @has_started_over = true
@@ -367,7 +371,8 @@ fn Controller.steer(edit self, target: F64) -> F64 {
 
   // The path keeps up with a process that's steered directly, so that it can take over again.
   if @approach.steer(@observer.estimate, pace, @actuator) is some(direct) {
-    push = @governor.limit(direct, @observer.estimate, pace, @actuator)
+    allowed = @governor.limit(direct, @observer.estimate, pace, @actuator)
+    push = @slowing.ease(direct, allowed, fade: pace)
     @profile.restart(:steered(push), @observer.estimate, @actuator)
     return push - @disturbance()
   }
@@ -388,21 +393,13 @@ fn Controller.steer(edit self, target: F64) -> F64 {
 // Cuts back a push that would follow the path too fast, and keeps the path from misleading the
 // process.
 fn Controller.govern(edit self, wanted: F64, target: F64, pace: F64) -> F64 {
-  limits = @governor.limits
   estimate = @observer.estimate
-
-  // A path that's too fast follows the process until it has slowed, and takes over each push. So
-  // those pushes mustn't include a correction, which would pile up from one sample to the next.
-  is_slowing = @profile.is_too_fast(limits)
-  asked = if is_slowing { @profile.path.push() } else { wanted }
-  allowed = @governor.limit(asked, estimate, pace, @actuator, is_slowing)
-  push = @governor.keep_onward(allowed, @profile.path, target, estimate, pace, @actuator)
-
-  is_astray =
-    @approach.is_interruption and @profile.is_astray(estimate.terms[0], target, pace, limits)
-  if is_slowing or is_astray or push != allowed {
-    @profile.restart(:governed(push), estimate, @actuator)
+  governed = @slowing.govern(wanted, @governor, @profile, target, estimate, pace, @actuator)
+  is_astray = @approach.is_interruption
+    and @profile.is_astray(estimate.terms[0], target, pace, @governor.limits)
+  if governed.leads_path or is_astray {
+    @profile.restart(:governed(governed.push), estimate, @actuator)
   }
 
-  push
+  governed.push
 }

@@ -1,10 +1,11 @@
 // Keeps the process itself to its speed limits, whatever push is wanted for it.
 //
 // A path keeps to them too, but a process can be far from its path, or be steered without one.
+// slowing.stet eases a process into limits that have changed.
 
 import ./actuator { Actuator }
 import ./chain { Chain, Order }
-import ./drift { Drift, common_part }
+import ./drift { Drift }
 import ./feedback { Budget, critically_damped, slowed_to_fit }
 import ./observer { Gains }
 import ./speed { SpeedLimits, between, pace_to_limit }
@@ -19,22 +20,7 @@ const step_shares = [0.0, 0.0, 1.0, 0.5, 0.25, 0.15, 0.1]
 // range only keeps the pace above 0 under an overload.
 const least_room_share = 1e-4
 
-pub type Governor {
-  pub readonly limits: SpeedLimits,
-
-  // Whether the latest push had to be cut back.
-  pub readonly is_holding: Bool = false,
-  drift: Drift,
-
-  // How far past what the limits allow the push may be, so that a lower limit doesn't make it jump.
-  leeway: F64 = 0.0,
-
-  // Whether a limit has been lowered in this move, so that slowing might turn the process back.
-  was_lowered: Bool = false,
-
-  // The direction in which that move is being kept going, or 0.
-  onward: F64 = 0.0,
-}
+pub type Governor { pub readonly limits: SpeedLimits, drift: Drift }
 
 pub fn Governor.new(order: Order, limits: SpeedLimits) -> Governor {
   Governor { limits, drift: Drift(order) }
@@ -45,86 +31,39 @@ pub fn Governor.watch(edit self, gains: Gains, pace: F64, surprise: F64) {
   if @limits.has_any() { @drift.watch(gains, pace, surprise) }
 }
 
-pub fn Governor.set_limits(
-  edit self,
-  limits: SpeedLimits,
-  estimate: Chain,
-  pace: F64,
-  actuator: Actuator,
-) {
+pub fn Governor.set_limits(edit self, limits: SpeedLimits) {
   claim identical(@limits, limits)
 
-  // With no limits it isn't kept up to date, so it starts afresh.
-  if not limits.has_any() {
-    self = Governor(estimate.order, limits)
-    return
-  }
-
-  push = actuator.command + estimate.push()
-  before = @allowed(push, estimate, pace, actuator)
   @limits = limits
-  @leeway += before - @allowed(push, estimate, pace, actuator)
-}
 
-pub fn Governor.note_lower_limit(edit self) { @was_lowered = true }
+  // With no limits the drift isn't kept up to date, so it starts afresh.
+  if not limits.has_any() { @drift = Drift(@drift.lag.order) }
+}
 
 // Returns the push that's nearest to the wanted one, and won't take the process over a limit.
-// `is_slowing` says that the wanted push is already bringing the process down to its limit.
-pub fn Governor.limit(
-  edit self,
-  wanted: F64,
-  estimate: Chain,
-  pace: F64,
-  actuator: Actuator,
-  is_slowing: Bool = false,
-) -> F64 {
-  if not @limits.has_any() { return wanted }
-  push = @allowed(wanted, estimate, pace, actuator)
-
-  // Leeway that isn't needed is gone for good. The rest fades, unless a path is using it to slow.
-  @leeway = common_part(if is_slowing { @leeway } else { (1.0 - pace) * @leeway }, wanted - push)
-  @is_holding = @leeway != wanted - push
-  if @is_holding { push + @leeway } else { wanted }
-}
-
-// Returns the push that's nearest to the wanted one, and won't turn back a move whose limit has
-// been lowered. It's as if the limit for the way back were 0.
-pub fn Governor.keep_onward(
-  edit self,
-  wanted: F64,
-  path: Chain,
-  target: F64,
-  estimate: Chain,
-  pace: F64,
-  actuator: Actuator,
-) -> F64 {
-  if not @was_lowered { return wanted }
-
-  // A path that's still heading away from its target has to turn round first.
-  gap = target - path.terms[0]
-  way = gap.sign()
-  speed = max(way * path.speed(), 0.0)
-  @onward = if speed > 0.0 or @onward == way { way } else { 0.0 }
-
-  // This mustn't get in the way of stopping at the target, so it fades out as that nears.
-  stopping_pace = F64(path.order + 1) * speed / gap.abs()
-  @was_lowered = stopping_pace < pace
-  if not @was_lowered { @onward = 0.0 }
-  if @onward == 0.0 or not wanted.is_finite() { return wanted }
-
-  still = SpeedLimits { up: 0.0, down: 0.0 }
-  brakes = most_push(estimate.minus(@drift.lag), -way, still, pace, actuator, stopping_pace)
-  way * max(way * wanted, way * @drift.lag.push() - brakes)
-}
-
-fn Governor.allowed(self, wanted: F64, estimate: Chain, pace: F64, actuator: Actuator) -> F64 {
+pub fn Governor.limit(self, wanted: F64, estimate: Chain, pace: F64, actuator: Actuator) -> F64 {
   // A push that has overflowed is left for the controller to notice and report.
-  if not wanted.is_finite() { return wanted }
+  if not (@limits.has_any() and wanted.is_finite()) { return wanted }
 
   process = estimate.minus(@drift.lag)
   low = @drift.lag.push() - most_push(process, -1.0, @limits, pace, actuator)
   high = @drift.lag.push() + most_push(process, 1.0, @limits, pace, actuator)
   between(wanted, low, high)
+}
+
+// The least push up (1) or down (-1) that won't turn the process back from going that way. A higher
+// `least_pace` lets it brake harder.
+pub fn Governor.least_onward_push(
+  self,
+  way: F64,
+  estimate: Chain,
+  pace: F64,
+  actuator: Actuator,
+  least_pace: F64,
+) -> F64 {
+  still = SpeedLimits { up: 0.0, down: 0.0 }
+  brakes = most_push(estimate.minus(@drift.lag), -way, still, pace, actuator, least_pace)
+  way * @drift.lag.push() - brakes
 }
 
 // The hardest that a process may be pushed up (1) or down (-1).

@@ -13,7 +13,7 @@ test "no run of wanted pushes takes a chain over a limit, however weak its actua
   usual = 1.0 / pace.powi(order - 1)
   up = usual * spread(edit rng, 0.01, 1000.0)
   down = if rng.chance(0.3) { up } else { usual * spread(edit rng, 0.01, 1e4) }
-  var governor = Governor(order, SpeedLimits { up, down })
+  governor = Governor(order, SpeedLimits { up, down })
   var actuator = Actuator(low: -1.0, high: 1.0, max_step: step, command: -load)
   var chain = Chain(order, push: load), wanted = 0.0
   restlessness = spread(edit rng, 0.001, 0.03)
