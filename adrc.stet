@@ -13,6 +13,7 @@ import ./control/feedback
 import ./control/governor { Governor }
 import ./control/load_watch { LoadWatch, Observation, are_apart }
 import ./control/noise { NoiseGauge, jitter_at_speed, speed_for_jitter }
+import ./control/noise_floor { NoiseSample }
 import ./control/observer { Gains, Observer }
 import ./control/profile { Profile }
 import ./control/slowing { Slowing }
@@ -345,15 +346,13 @@ fn Controller.observe(edit self, reading: F64) {
   @governor.watch(gains, pace, surprise)
 
   jitter_per_noise = jitter_at_speed(@order, noise: 1.0, @observer_speed * @settings.sample_period)
-  @loads.watch(gains, Observation {
-    pace,
-    command: @command(),
-    disturbance: @disturbance(),
+  noise = NoiseSample {
     jitter: jitter_per_noise * @gauge.deviation(),
     unrest: jitter_per_noise * surprise.abs(),
     older_share: @gauge.older_share,
-  })
+  }
 
+  @loads.watch(gains, Observation { pace, command: @command(), disturbance: @disturbance(), noise })
   @sample_count = next_sample(@sample_count)
 }
 

@@ -2,21 +2,18 @@
 //
 // When the estimate leaves its recent level, the watch waits for the observer to settle, and logs
 // a change if the estimate is then far enough from where it was. Its times are in the observer's
-// time constants, so they stretch when noise slows the observer.
-//
-// If samples are far apart, a step in the load surprises the noise gauge too, and would hide
-// itself. But real noise goes on surprising the observer, and a step doesn't.
+// time constants, so they stretch when noise slows the observer. noise_floor.stet says how far is
+// enough under noise.
 
 import ./chain { Order, next_sample }
+import ./noise_floor { Bars, NoiseFloor, NoiseSample, least_onset }
 import ./observer { Gains, Observer, settling_time }
 
 // A change is suspected once this share of the threshold has shown.
 const onset_share = 0.25
 
-// A change has to be this many times the jitter to be suspected, and twice that to be logged.
-const noise_margin = 4.0
-
-// A change that's still in doubt after this many settling times is dropped.
+// A change that's still moving or in doubt after this many settling times is judged as it stands.
+// It's logged if it's sure, or if it has outlasted the jitter that came with it.
 const patience = 4.0
 
 // `start` is the sample at which a change was first noticed, and `end` is the one by which the
@@ -48,12 +45,7 @@ pub type LoadWatch {
   tolerance: F64,
   phase: Phase,
   history: History,
-
-  // The mean of the latest observations' unrest.
-  unrest: F64 = 0.0,
-
-  // The share of the measured noise's variance that came from logged changes, and isn't noise.
-  false_share: F64 = 0.0,
+  floor: NoiseFloor,
 
   // An observer of a process that never moves. It concludes that a disturbance is canceling each
   // command, so it shows the commands with just the lag that the real observer has.
@@ -83,6 +75,7 @@ pub fn LoadWatch.new(order: Order, disturbance: F64, threshold: F64, tolerance: 
     tolerance,
     phase: :starting(2.0 * settling_time(order)),
     history: History(Level { disturbance, command: -disturbance }),
+    floor: NoiseFloor(),
     echo: Observer(order, disturbance),
   }
 }
@@ -92,33 +85,18 @@ pub fn LoadWatch.start_over(edit self, disturbance: F64) {
   fresh = LoadWatch(@order, disturbance, @threshold, @tolerance)
   @phase = fresh.phase
   @history = fresh.history
-  @unrest = fresh.unrest
-  @false_share = fresh.false_share
+  @floor = fresh.floor
   @echo = fresh.echo
 }
 
 // What the observer was given in one sample, and what it made of it.
-pub data Observation {
-  pace: F64,
-  command: F64,
-  disturbance: F64,
-  jitter: F64,
-
-  // The jitter that there would be if all noise were as large as this sample's surprise.
-  unrest: F64,
-
-  // The share of the measured noise's variance that came from earlier samples.
-  older_share: F64,
-}
+pub data Observation { pace: F64, command: F64, disturbance: F64, noise: NoiseSample }
 
 pub fn LoadWatch.watch(edit self, gains: Gains, seen: Observation) {
   @echo.observe(gains, seen.command, reading: 0.0)
-  @false_share *= seen.older_share
-  level = @level(seen)
-
-  // This comes afterward, so that a step's first surprise doesn't raise the bar for noticing it.
   history_share = seen.pace / F64(@order + 1)
-  @unrest += history_share * (seen.unrest - @unrest)
+  jitter = @floor.follow(seen.noise, history_share)
+  level = Level { disturbance: seen.disturbance, command: -@echo.disturbance(), jitter }
   sample = @sample_count
   @sample_count = next_sample(sample)
 
@@ -128,80 +106,56 @@ pub fn LoadWatch.watch(edit self, gains: Gains, seen: Observation) {
       @history = History(level)
     }
     :steady => {
-      onset = max(onset_share * @threshold, noise_margin * level.jitter)
+      onset = max(onset_share * @threshold, least_onset(jitter))
       if load_shift(@history.recent, level, @tolerance).least >= onset {
-        @phase = :settling(Suspect {
-          start: sample,
-          before: @history.earlier,
-          lately: level,
-          jitter: level.jitter,
-        })
+        @phase =
+          :settling(Suspect { start: sample, before: @history.earlier, lately: level, jitter })
       }
 
       @history.follow(level, history_share)
     }
     :settling(suspect) => {
-      match suspect.verdict(level, @unrest, @order, @threshold, @tolerance) {
+      bars = @floor.bars(@threshold, suspect.before.jitter, most_jitter: suspect.jitter)
+      match suspect.verdict(level, bars, @order, @tolerance) {
         :too_early => {
           @phase = :settling(suspect.aged(seen, level))
           return
         }
         :changed => {
           @changes.push(suspect.ended(sample, level))
-
-          // What it added to the measured noise mustn't hide a smaller change after it.
-          if suspect.before.jitter < seen.jitter {
-            @false_share = 1.0 - (suspect.before.jitter / seen.jitter).powi(2)
-          }
+          @floor.note_change(suspect.before.jitter, seen.noise)
         }
         :unchanged => {}
       }
 
       @phase = :steady
-      @history = History(@level(seen))
+      @history = History(Level { ..level, jitter: @floor.believed_jitter(seen.noise) })
     }
   }
-}
-
-fn LoadWatch.level(self, seen: Observation) -> Level {
-  // Real noise may have begun during a logged change, and then the observer is still surprised.
-  jitter = max(seen.jitter * (1.0 - @false_share).sqrt(), min(seen.jitter, 2.0 * @unrest))
-  Level { disturbance: seen.disturbance, command: -@echo.disturbance(), jitter }
 }
 
 pub fn LoadWatch.take_changes(edit self) -> List<LoadChange> { replace(edit @changes, []) }
 
 type Verdict = too_early | changed | unchanged
 
-fn Suspect.verdict(
-  self,
-  level: Level,
-  unrest: F64,
-  order: Order,
-  threshold: F64,
-  tolerance: F64,
-) -> Verdict {
+fn Suspect.verdict(self, level: Level, bars: Bars, order: Order, tolerance: F64) -> Verdict {
   if @age < settling_time(order) { return :too_early }
-  needed = max(threshold, 2.0 * noise_margin * @jitter)
   shift = load_shift(@before, level, tolerance)
-  is_changed = shift.least >= needed
+  is_sure = shift.least >= bars.sure
 
   // A verdict in the middle of a later step would cut it in two, and each part could be too small
   // to log. So it waits while the load may be moving fast enough to make a change in a settling
   // time. A sure change doesn't wait for motion that the command could explain, or it would often
   // merge with the next. If the command is still, the two speeds are the same.
   motion = load_shift(@lately, level, tolerance)
-  speed = if is_changed { tolerance * tolerance * motion.least } else { motion.most }
-  is_moving = speed * settling_time(order) >= needed
+  speed = if is_sure { tolerance * tolerance * motion.least } else { motion.most }
+  is_moving = speed * settling_time(order) >= bars.sure
 
-  // Jitter that came with the change may be its own doing, and then the unrest dies away.
-  needed_if_calm = max(threshold, 2.0 * noise_margin * min(@jitter, @before.jitter))
-
-  // The doubt shrinks as the command comes to balance the load, so it's worth waiting a while.
-  is_in_doubt = not is_changed and shift.most >= needed_if_calm
+  // The doubt shrinks as the command comes to balance the load, and unrest that the change caused
+  // dies away, so it's worth waiting a while.
+  is_in_doubt = not is_sure and shift.most >= bars.possible
   if (is_moving or is_in_doubt) and @age < patience * settling_time(order) { return :too_early }
-  has_outlasted_noise = shift.least >= max(needed_if_calm, noise_margin * unrest)
-  if is_changed or has_outlasted_noise { :changed } else { :unchanged }
+  if is_sure or shift.least >= bars.outlasting { :changed } else { :unchanged }
 }
 
 fn Suspect.aged(self, seen: Observation, level: Level) -> Suspect {

@@ -13,7 +13,8 @@ fn steady_watch(tolerance: F64 = 2.0) -> LoadWatch {
 
 // Unless `unrest` is lowered, the observer is surprised enough for any jitter to be believed.
 fn LoadWatch.feed(edit self, disturbance: F64, samples: Int, jitter: F64 = 0.0, unrest: F64 = 4.0) {
-  seen = Observation { pace, command: 0.0, disturbance, jitter, unrest, older_share: 1.0 }
+  noise = NoiseSample { jitter, unrest, older_share: 1.0 }
+  seen = Observation { pace, command: 0.0, disturbance, noise }
   for _ in 0..samples { @watch(Gains(1, pace), seen) }
 }
 
@@ -53,15 +54,8 @@ test "a change that's in doubt is kept for four settling times, and no longer" {
 
 test "a watch that starts over waits as a new one does, and then logs again" {
   var watch = steady_watch()
-  watch.watch(Gains(1, pace), Observation {
-    pace,
-    command: F64.nan(),
-    disturbance: 0.0,
-    jitter: F64.nan(),
-    unrest: F64.nan(),
-    older_share: F64.nan(),
-  })
-
+  noise = NoiseSample { jitter: F64.nan(), unrest: F64.nan(), older_share: F64.nan() }
+  watch.watch(Gains(1, pace), Observation { pace, command: F64.nan(), disturbance: 0.0, noise })
   watch.start_over(disturbance: 0.0)
   watch.feed(5.0, samples: 199)
   watch.feed(10.0, samples: 500)
