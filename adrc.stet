@@ -128,11 +128,10 @@ pub fn Controller.update(edit self, target: F64, reading: F64) -> F64 fails BadI
   }
 
   claim identical(@settings, old @settings)
-  claim succeeds == (@accepts(target) and @accepts(reading) and is_possible)
-  claim if fails { identical(self, old self) }
 
-  // A reading that the sensor can't give has no effect at all.
-  claim if not is_possible { fails and identical(self, old self) }
+  // Only a bad number, or a reading that the sensor can't give, is refused. That changes nothing.
+  claim succeeds == (@can_compute_with(target) and @can_compute_with(reading) and is_possible)
+  claim if fails { identical(self, old self) }
 
   // Nothing that has been logged is lost or altered.
   claim identical(@load_changes()[..(old self).load_changes().size], (old self).load_changes())
@@ -146,8 +145,8 @@ pub fn Controller.update(edit self, target: F64, reading: F64) -> F64 fails BadI
   // The observer is told the command after its limits, or what they cut off would look like a load.
   claim before Observer.observe(_, _, held, _) { identical(held, (old self).command()) }
 
-  if not @accepts(target) { fail :target }
-  if not @accepts(reading) { fail :reading }
+  if not @can_compute_with(target) { fail :target }
+  if not @can_compute_with(reading) { fail :reading }
   if not (@settings.min_reading <= reading <= @settings.max_reading) { fail :reading }
 
   unit = @settings.reading_unit()
@@ -307,7 +306,7 @@ pub spec fn Controller.steers_like(self, other: Controller) -> Bool {
   identical(self, Controller { ..other, settings, loads: @loads })
 }
 
-fn Controller.accepts(self, input: F64) -> Bool {
+fn Controller.can_compute_with(self, input: F64) -> Bool {
   claim if result { input.is_finite() }
 
   setup.is_in_scale(input / @settings.reading_unit())
