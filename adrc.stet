@@ -50,6 +50,7 @@ pub type Controller {
 
   // How much noise may shake the estimate, in the command's units. New limits don't change it.
   allowed_jitter: F64,
+  response_pace: F64,
   order: Order,
   actuator: Actuator,
   gauge: NoiseGauge,
@@ -91,6 +92,7 @@ pub fn Controller.new(settings: Settings) -> Controller fails BadSetting {
     settings,
     observer_speed: settings.observer_speed,
     allowed_jitter: settings.jitter_share * settings.command_range(),
+    response_pace: settings.pace(settings.response_speed),
     order,
     actuator: Actuator(
       low: settings.min_command,
@@ -205,7 +207,7 @@ pub fn Controller.set_speed_limits(edit self, max_rise_rate: F64, max_fall_rate:
     @profile.restart(:new_limits, estimate, @actuator)
   }
 
-  pace = @settings.pace(@settings.response_speed)
+  pace = @response_pace
   is_lowered_in_move = is_lower and @approach.is_under_way(estimate, pace, @actuator)
   @slowing.note_new_limits(before, after: @governor, is_lowered_in_move, estimate, pace, @actuator)
 }
@@ -259,7 +261,7 @@ pub fn Controller.set_command_limits(edit self, min_command: F64, max_command: F
 
   // The move that's under way is planned again.
   estimate = @observer.estimate
-  pace = @settings.pace(@settings.response_speed)
+  pace = @response_pace
   if @profile.would_leap(estimate, pace, before, after: @actuator) {
     @profile.restart(:new_limits, estimate, @actuator)
   }
@@ -363,7 +365,7 @@ fn Controller.speed_in_noise(self) -> F64 {
 
 // Moves the path on, and returns the command that's wanted before the limits.
 fn Controller.steer(edit self, target: F64) -> F64 {
-  pace = @settings.pace(@settings.response_speed)
+  pace = @response_pace
   spare = @actuator.spare(@disturbance())
   @approach.track(target, @observer.estimate, pace, @actuator)
 
