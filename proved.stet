@@ -52,14 +52,8 @@ pub fn run_with_two_tolerances(
     invariant one.steers_like(other)
 
     match call {
-      :update(target, reading) => {
-        _ = one.update(target, reading) catch _ { 0.0 }
-        _ = other.update(target, reading) catch _ { 0.0 }
-      }
-      :set_speed_limits(rise, fall) => {
-        one.set_speed_limits(rise, fall) catch _ {}
-        other.set_speed_limits(rise, fall) catch _ {}
-      }
+      :update(target, reading) => update_both(edit one, edit other, target, reading)
+      :set_speed_limits(rise, fall) => limit_both_speeds(edit one, edit other, rise, fall)
       :set_command_limits(low, high) => limit_both_commands(edit one, edit other, low, high)
       :take_log => {
         _ = one.take_load_changes()
@@ -71,7 +65,21 @@ pub fn run_with_two_tolerances(
   (one, other)
 }
 
-// This is proved by itself, since the loop above is too much for one search.
+// Each of these calls is proved by itself, since the loop above is too much for one search.
+fn update_both(edit one: Controller, edit other: Controller, target: F64, reading: F64) {
+  claim if (old one).steers_like(old other) { one.steers_like(other) }
+
+  _ = one.update(target, reading) catch _ { 0.0 }
+  _ = other.update(target, reading) catch _ { 0.0 }
+}
+
+fn limit_both_speeds(edit one: Controller, edit other: Controller, rise: F64, fall: F64) {
+  claim if (old one).steers_like(old other) { one.steers_like(other) }
+
+  one.set_speed_limits(rise, fall) catch _ {}
+  other.set_speed_limits(rise, fall) catch _ {}
+}
+
 fn limit_both_commands(edit one: Controller, edit other: Controller, low: F64, high: F64) {
   claim if (old one).steers_like(old other) { one.steers_like(other) }
 
