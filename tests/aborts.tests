@@ -37,7 +37,7 @@ fn snagged_winch(settings: Settings = winch) -> Rig {
   rig
 }
 
-test "an abort also stops at 0 if the target is wound back, or is set twice" {
+test "an aborted lift stops at 0 if the target is wound back, or is set twice" {
   var rig = snagged_winch()
   samples = each(2, 100, 1000, 2500)
   for sample in 1..=20_000 {

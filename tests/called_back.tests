@@ -29,7 +29,7 @@ test "a descent that's called back as its motor is limited brakes, and returns" 
   expect trip.rig.controller.load_changes() == []
 }
 
-test "so does a lift that loses most of its brakes" {
+test "a lift that's called back as it loses most of its brakes stops, and returns" {
   trip = called_back(10.0, (170.0, 600.0), delay: 0, strength_ratio: 1.0)
   expect highest(trip.positions) <= 2.5
   expect trip.places(10.0, 60.0).all(height => height.is_near(0.0, 0.01))
@@ -112,13 +112,13 @@ test "a move stops at its new target, however that and new limits fall together"
   try_both_changes(seed, order: each(1..=6))
 }
 
-test "it brakes in time when its limits narrow just after it was sent back" {
+test "a high order brakes in time when its limits narrow just after it was sent back" {
   (order, seed) = each((4, 9340), (5, 2191), (6, 2191), (6, 22_984), (6, 27_601))
   try_both_changes(seed, order)
 }
 
 // These runs are short, and few of them push harder than the new brakes, so there are more of them.
-test "at order 2, it doesn't go far the wrong way first" (seed: u32) {
+test "with a new target and new limits, order 2 doesn't go far the wrong way" (seed: u32) {
   set_time_limit(120s)
   for i in 0..10 { try_both_changes(10 * Int(seed) + i, order: 2) }
 }

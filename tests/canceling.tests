@@ -14,7 +14,7 @@ test "a steady load is found and canceled, with the strength wrong by a factor o
   expect rig.controller.disturbance().is_near(rig.process.load, 1e-6)
 }
 
-test "higher orders cancel a load too, given a closer strength" {
+test "orders 3 and 4 cancel a load, with the strength wrong by a quarter" {
   var rig = Rig(usual_settings(each(3, 4)), strength_ratio: each(0.75, 1.0, 1.25))
   rig.process.load = 0.2
   rig.run(target: 0.5, samples: 2500)
@@ -93,7 +93,7 @@ test "a winch that's half as strong as it's told stops swinging under a tight ra
   expect rig.run(target: 0.0, samples: 5000).all(height => height.is_near(0.0, 1e-6))
 }
 
-test "so does a gimbal" {
+test "a gimbal that's half as strong as it's told stops swinging under a tight rate limit" {
   var rig = Rig(Settings { ..gimbal, max_command_rate: 1.0 }, strength_ratio: 0.5)
   rig.process.load = 0.2
   rig.run(target: 0.0, samples: 10_000)
@@ -107,7 +107,7 @@ test "a third-order process stops swinging under a tight rate limit" {
 }
 
 // This one swings without end if a correction's terms may each use a third of the rate limit.
-test "so does a process that's twice as strong as it's told, with a slow observer" {
+test "a process that's twice as strong as it's told stops swinging, with a slow observer" {
   slow = Settings { ..usual_settings(2), sample_period: 0.035, observer_speed: 4.0 }
   var rig = Rig(Settings { ..slow, max_command_rate: 0.5 }, strength_ratio: 2.0)
   rig.process.load = each(0.23, 0.27)

@@ -25,7 +25,7 @@ test "a heater that's sampled every 4 s logs a clean step over its threshold" {
   expect_step(settings, target: 80.0, watts, until: 7200.0, is_logged: watts > 10.0)
 }
 
-test "so does a winch that's sampled every 0.07 s" {
+test "a winch that's sampled every 0.07 s logs a clean step over its threshold" {
   newtons = each(10.0, 16.0, 25.0, 48.0)
   settings = Settings { ..winch, sample_period: 0.07 }
   expect_step(settings, target: 0.0, newtons, until: 140.0, is_logged: newtons > 12.0)

@@ -25,7 +25,7 @@ test "a winch with a hot motor lifts within its new limits" {
   expect trip.rig.controller.sample_count == 15_000
 }
 
-test "it gets there sooner if its limits are given back on the way" {
+test "a winch with a hot motor gets there sooner if its limits are given back on the way" {
   var trip = hot_lift(until: 4.0)
   trip.rig.controller.set_command_limits(0.0, 600.0)
   trip.run(target: 10.0, until: 30.0)
@@ -45,7 +45,7 @@ test "a stalled oven reaches its target once it may draw more than at switch-on"
   expect trip.rig.controller.load_changes() == []
 }
 
-test "the smallest change that's logged keeps its size" {
+test "the smallest change that's logged keeps its size under new command limits" {
   var trip = Trip(Settings { ..heater, initial_command: 0.0 }, start: 20.0)
   heat(edit trip, target: 80.0, until: 1000.0)
   trip.rig.controller.set_command_limits(100.0, 200.0)
@@ -59,7 +59,7 @@ test "the smallest change that's logged keeps its size" {
   expect trip.rig.controller.disturbance().is_near(-200.0, 1.0)
 }
 
-test "so does the jitter that's allowed" {
+test "the jitter that's allowed keeps its size under new command limits" {
   var rig = Rig(usual_settings(2))
   rig.noise = 0.02
   rig.run(target: 0.0, samples: 1000)
@@ -81,7 +81,7 @@ fn narrowed_cruise() -> Trip {
   trip
 }
 
-test "a cruise carries on under narrower limits" {
+test "a cruise carries on under narrower command limits" {
   trip = narrowed_cruise()
   expect trip.speeds(5.0, 25.0).all(speed => 0.98 <= speed <= 1.01)
   expect highest(trip.positions) <= 30.01
@@ -91,7 +91,7 @@ test "a cruise carries on under narrower limits" {
   expect trip.rig.controller.load_changes() == []
 }
 
-test "a bad range is refused, and changes nothing" {
+test "a bad pair of command limits is refused, and changes nothing" {
   var trip = hot_lift(until: 5.0)
   (low, high) = each(
     (250.0, 0.0),
@@ -137,7 +137,7 @@ test "limits that the command can't reach in a sample are refused, and change no
   expect trip.commands == hot_lift(until: 5.0).commands
 }
 
-test "limits that it can reach apply from the next update" {
+test "limits that the command can reach apply from the next update" {
   var trip = hot_lift(until: 2.0)
   (low, high, next) = each((0.0, 193.0, 193.0), (200.0, 600.0, 200.0))
   trip.rig.controller.set_command_limits(low, high)

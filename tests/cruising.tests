@@ -46,7 +46,7 @@ test "a target that's slower than the limit is followed as if there were none" {
   expect (speed * 4.0 - rig.process.output()).is_near(0.15 * speed, 0.002 * speed.abs())
 }
 
-test "a faster target is followed at the limit" {
+test "a target that's faster than the speed limit is followed at the limit" {
   var trip = Trip(backward_gimbal)
   speed = each(1.05, 100.0)
   for sample in 0..4000 { trip.step(target: speed * F64(sample) * 0.001) }

@@ -54,7 +54,7 @@ test "a step over the threshold is logged once, promptly, with its size" (seed: 
   expect change.after.is_near(before + step, 0.05 * step.abs())
 }
 
-test "it's logged once with a rough strength too" (seed: u32) {
+test "a step over the threshold is logged once, with a rough strength" (seed: u32) {
   order = each(1..=4)
   var rng = random.new(seed)
   var rig = log_rig(edit rng, order, drawn_strength_ratio(edit rng, order))
@@ -79,7 +79,7 @@ fn coarse_rig(edit rng: Rng, order: Int) -> Rig {
   Rig.held_at(settings, 0.0, drawn_strength_ratio(edit rng, order)).reseeded(edit rng)
 }
 
-test "it's logged however far apart samples are, even after a much larger one" (seed: u32) {
+test "a step is logged however far apart samples are, even after a much larger one" (seed: u32) {
   var rng = random.new(seed), rig = coarse_rig(edit rng, each(1..=6))
   settings = rig.controller.settings
   wait(edit rig, 2.5 + rng.float())
@@ -97,7 +97,7 @@ test "it's logged however far apart samples are, even after a much larger one" (
   }
 }
 
-test "bursts of noise between such samples still aren't" (seed: u32) {
+test "bursts of noise aren't logged, however far apart samples are" (seed: u32) {
   var rng = random.new(seed), rig = coarse_rig(edit rng, each(1..=3))
   settings = rig.controller.settings
   wait(edit rig, 2.5)
@@ -317,7 +317,7 @@ test "no move or limit is logged while the strength is within any tolerance" (se
   expect rig.controller.load_changes() == []
 }
 
-test "nor is keeping to speed limits, or changing them" (seed: u32) {
+test "neither keeping to speed limits nor changing them is logged" (seed: u32) {
   var rng = random.new(seed)
   tolerance = if rng.chance(0.2) { 1.0 } else { 1.0 + spread(edit rng, 0.01, 9.0) }
   var rig = rig_within(edit rng, each(1..=6), tolerance), target = 0.0

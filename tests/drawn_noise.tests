@@ -49,7 +49,7 @@ test "noise is measured, and slows the observer just enough to hold the jitter" 
   expect (means.jitter / (settings.jitter_share * range_of(settings))).is_near(1.0, 0.35)
 }
 
-test "light noise doesn't slow it, heavy noise floors it, and it recovers" (seed: u32) {
+test "light noise doesn't slow the observer, heavy noise floors it, and it recovers" (seed: u32) {
   var rng = random.new(seed), rig = jitter_rig(edit rng, each(1..=6))
   settings = rig.controller.settings
   light = 0.5 * noise_that_slows_to(settings, settings.observer_speed)

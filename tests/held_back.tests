@@ -15,7 +15,7 @@ test "a hook that has dragged doesn't race to catch up" {
 
 const limited_heater = Settings { ..heater, initial_command: 0.0, max_rise_rate: 0.1 }
 
-test "nor does an oven whose door has been open" {
+test "an oven whose door has been open doesn't race to catch up" {
   var trip = Trip(limited_heater, start: 20.0)
   heat(edit trip, target: 80.0, until: 200.0)
   heat(edit trip, target: 80.0, until: 400.0, door: 500.0)

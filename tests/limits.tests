@@ -36,7 +36,7 @@ test "a load that outruns the rate limit doesn't start a growing swing" {
   expect rig.process.output().is_near(0.0, 1e-6)
 }
 
-test "nor does it at higher orders, given the exact strength" {
+test "a load that outruns the rate limit starts no growing swing at orders 5 and 6" {
   var rig =
     Rig(Settings { ..usual_settings(each(5, 6)), observer_speed: 6.0, max_command_rate: 1.0 })
   rig.process.load = 0.6

@@ -32,16 +32,16 @@ test "a lift slows to a creep, and speeds up again" {
   expect trip.rig.controller.sample_count == 30_000
 }
 
-test "setting the limits that are in force changes nothing" {
+test "setting the speed limits that are in force changes nothing" {
   commands = creeping_lift(limited_winch).commands
   expect creeping_lift(limited_winch, is_set_each_time: true).commands == commands
 }
 
-test "limits that are set before the first update work as settings do" {
+test "speed limits that are set before the first update work as settings do" {
   expect creeping_lift(winch).commands == creeping_lift(limited_winch).commands
 }
 
-test "bad limits are refused by name, and then neither changes" {
+test "bad speed limits are refused by name, and then neither changes" {
   var rig = Rig.held_at(limited_winch, 0.0)
   rig.run(target: 30.0, samples: 5000)
   var undisturbed = copy rig
@@ -74,7 +74,7 @@ test "a winch that had no limit slows smoothly to one, and speeds up when it's l
   expect largest_step(trip.commands) < 4.0 and lowest(trip.commands) > 50.0
 }
 
-test "so does one that has fallen behind its path" {
+test "a winch that has fallen behind its path changes smoothly to a new speed limit" {
   var trip = dragged_winch()
   trip.run(target: 30.0, until: 20.0)
   rise = each(0.2, 2.0)
@@ -84,7 +84,7 @@ test "so does one that has fallen behind its path" {
   expect every i in 10_000..11_500 { trip.commands[i].is_near(trip.commands[i - 1], 1.0) }
 }
 
-test "so does an oven that's heating flat out" {
+test "an oven that's heating flat out slows smoothly to a new speed limit" {
   var trip = Trip(Settings { ..heater, initial_command: 0.0 }, start: 20.0)
   heat(edit trip, target: 200.0, until: 30.0)
   trip.rig.controller.set_speed_limits(0.1, 0.1)
@@ -93,7 +93,7 @@ test "so does an oven that's heating flat out" {
   expect trip.speeds(250.0, 400.0).all(speed => 0.098 <= speed <= 0.101)
 }
 
-test "a limit that's turned up or down at every sample is followed" {
+test "a speed limit that's turned up or down at every sample is followed" {
   var trip = Trip(limited_winch)
   while trip.is_before(40.0) {
     time = F64(trip.commands.size) * winch.sample_period

@@ -23,7 +23,7 @@ test "the observer slows as noise grows, stops at its floor, and recovers afterw
   expect speeds[4] == 15.0
 }
 
-test "it slows just enough to hold the jitter at its share of the command's range" {
+test "the observer slows just enough to hold the jitter at its share of the command's range" {
   share = each(0.005, 0.01)
   var rig =
     Rig(Settings { ..usual_settings(each(1..=3)), jitter_share: share, min_observer_speed: 1.0 })
@@ -57,7 +57,7 @@ test "a vibration that's too fast to cancel counts as noise" {
   expect rig.controller.observer_speed < 10.0
 }
 
-test "a load is still canceled under noise" {
+test "a load is canceled under noise" {
   var rig = Rig(usual_settings(each(1, 2)))
   rig.noise = 0.03
   rig.process.load = 0.5

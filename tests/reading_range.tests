@@ -29,14 +29,14 @@ test "wild readings are refused, and the hook stays where it is" {
   expect trip.rig.controller.load_changes() == []
 }
 
-test "so does an oven" {
+test "a wild reading is refused, and the oven stays at its temperature" {
   var rig = Rig.held_at(Settings { ..heater, min_reading: 0.0, max_reading: 300.0 }, 80.0)
   rig.run(target: 80.0, samples: 1000)
   expect_refusal(edit rig, target: 80.0, reading: 65535.0)
   expect rig.run(target: 80.0, samples: 10_000).all(output => output.is_near(80.0, 0.001))
 }
 
-test "a wild first reading is refused too, and is then as if it had never come" {
+test "a wild first reading is refused, and is then as if it had never come" {
   var rig = Rig.held_at(screened_winch, 10.0), fresh = Rig.held_at(screened_winch, 10.0)
   expect_refusal(edit rig, target: 12.0, reading: 65535.0)
   expect rig.run(target: 12.0, samples: 3000) == fresh.run(target: 12.0, samples: 3000)
@@ -47,7 +47,7 @@ test "a reading on a bound is accepted, and so is a target outside the range" {
   expect controller.update(target: each(10.0, 60.0, -60.0), reading: each(-1.0, 50.0)) succeeds
 }
 
-test "either bound may be given alone" {
+test "either bound of the reading's range may be given alone" {
   var capped = Controller(Settings { ..limited_winch, max_reading: 50.0 })
   expect capped.update(target: 10.0, reading: -9999.0) succeeds
   expect capped.update(target: 10.0, reading: 50.001) fails :reading

@@ -52,14 +52,14 @@ test "a heavy weight is lowered no faster than it can be stopped" {
   expect rig.process.output().is_near(-30.0, 1e-6)
 }
 
-test "so is one that the controller wasn't told of" {
+test "a weight that the controller wasn't told of is lowered no faster than it can be stopped" {
   var rig = Rig(winch)
   rig.process.load = each(-570.0, -585.0)
   expect rig.run(target: -30.0, samples: 20_000).all(height => height >= -30.01)
   expect rig.process.output().is_near(-30.0, 1e-6)
 }
 
-test "and one that lands on the way down" {
+test "a weight that lands on the way down is lowered no faster than it can be stopped" {
   var rig = Rig.held_at(winch, 0.0)
   rig.run(target: -30.0, samples: each(250, 1000))
   rig.process.load = -560.0

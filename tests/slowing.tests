@@ -24,7 +24,7 @@ test "a heavy lift, or a light descent, slows to a new limit and keeps going" {
   expect trip.rig.controller.load_changes() == []
 }
 
-test "so does a lift with a noisy sensor" {
+test "a lift with a noisy sensor slows to a new limit and keeps going" {
   var trip = Trip(Settings { ..sluggish_winch, max_rise_rate: 2.0 })
   trip.rig.noise = 0.001
   trip.rig.rng = random.new(each(0..20))
@@ -35,7 +35,7 @@ test "so does a lift with a noisy sensor" {
   expect trip.speeds(12.0, 60.0).all(speed => 0.15 <= speed <= 0.25)
 }
 
-test "so do higher orders" {
+test "orders 3 and 5 slow to a new limit and keep going" {
   (order, noise, max_command_rate, set_at) =
     each((3, 0.001, F64.infinity(), 10.0), (5, 0.0, 2.0, 1.0))
   var trip = Trip(Settings { ..usual_settings(order), initial_command: 0.5, max_command_rate })
@@ -112,7 +112,9 @@ test "a lower limit never turns back a long move" (seed: u32) {
 }
 
 // README.md says that higher orders need little noise.
-test "under noise, it only goes back as fast as that shakes it" (seed: u32) {
+test "under noise, a lower limit only turns a move back as fast as the noise shakes it" (
+  seed: u32,
+) {
   set_time_limit(120s)
   var rng = random.new(seed), rig = strained_rig(edit rng, each(1..=3), heaviest: 0.8)
   settings = rig.controller.settings
