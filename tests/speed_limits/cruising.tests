@@ -1,10 +1,13 @@
-// Moves under speed limits, on fixed machines that nothing disturbs.
+// Moves under fixed speed limits, with a steady load.
 
 import adrc { Settings }
-import ./helpers/machines { gimbal, limited_winch, usual_settings }
-import ./helpers/measures { highest, largest_step, lowest }
-import ./helpers/rig { Rig }
-import ./helpers/trips { Trip }
+import random
+import ../helpers/drawn { limited_rig, spread }
+import ../helpers/machines { gimbal, limited_winch, usual_settings }
+import ../helpers/measures { highest, largest_step, lowest }
+import ../helpers/rig { Rig, timed_step }
+import ../helpers/scales { limit_toward, range_of, response_samples, share_of_limit }
+import ../helpers/trips { Trip }
 
 test "a winch cruises up and down at its limits, and stops at each target" {
   (ratio, margin) = each((1.0, 1.01), (0.5, 1.05), (2.0, 1.05))
@@ -86,4 +89,62 @@ test "noise shakes a cruise, but doesn't bias it or get logged" {
   expect (trip.speeds(5.0, 25.0).sum() / 10_000.0).is_near(1.0, 0.005)
   expect trip.rig.process.output().is_near(30.0, 0.01)
   expect trip.rig.controller.load_changes() == []
+}
+
+test "no targets drive a process or its path over a limit" (seed: u32) {
+  set_time_limit(120s)
+  try_any_targets(seed, order: each(1..=6))
+}
+
+test "a path that's about to go over its limit jumps to the process in time" {
+  try_any_targets(seed: 10_000_000_016, order: 6)
+}
+
+fn try_any_targets(seed: Int, order: Int) {
+  var rng = random.new(seed)
+  way = rng.normal().sign()
+  var rig = limited_rig(edit rng, order, way, slowest: 0.01, fastest: 100.0)
+  var settings = copy rig.controller.settings
+  reach = range_of(settings) / 2.0
+  settings.initial_command += min(1.2 * rng.float(), 0.95) * rng.normal().sign() * reach
+  if rng.chance(0.3) {
+    settings.max_command_rate = reach * settings.response_speed / spread(edit rng, 1.0, 30.0)
+  }
+
+  rig = Rig.held_at(settings, 0.0)
+  stride = limit_toward(settings, way) / settings.response_speed
+  for _ in 0..10 {
+    var target = rig.process.output() + rng.normal() * spread(edit rng, 0.03, 1000.0) * stride
+    slope = if rng.chance(0.2) { 0.05 * rng.normal() * stride } else { 0.0 }
+    for _ in 0..response_samples(settings, spread(edit rng, 0.2, 60.0)) {
+      target += slope
+      position = rig.process.output()
+      path = rig.controller.shaped_target()
+      expect timed_step(edit rig, target) <= 1.01
+      is_with_process = rig.controller.shaped_target().is_near(position, 1e-4 * stride)
+      expect is_with_process
+        or share_of_limit(settings, rig.controller.shaped_target() - path) <= 1.01
+    }
+  }
+}
+
+test "a long move cruises at its limit and stops at its target, with a rough strength" (seed: u32) {
+  set_time_limit(120s)
+  order = each(1..=6)
+  var rng = random.new(seed)
+  way = rng.normal().sign()
+
+  // At order 1, the limit has to be one that the actuator can keep up.
+  var rig = limited_rig(edit rng, order, way, 0.01, fastest: if order == 1 { 0.4 } else { 3.0 })
+  settings = rig.controller.settings
+  target = 100.0 * way * limit_toward(settings, way) / settings.response_speed
+  for _ in 0..response_samples(settings, 150.0) {
+    share = timed_step(edit rig, target)
+    progress = rig.process.output() / target
+    expect share <= 1.05 and progress < 1.0001
+    if 0.3 < progress < 0.7 { expect share.is_near(1.0, 0.01) }
+  }
+
+  expect (rig.process.output() / target).is_near(1.0, 1e-4)
+  expect rig.controller.load_changes() == []
 }

@@ -2,13 +2,13 @@
 
 import adrc { Settings }
 import random { Rng }
-import ./helpers/drawn { motion_rig, spread }
-import ./helpers/machines { usual_settings, winch }
-import ./helpers/measures { Calm, lowest }
-import ./helpers/models { noise_that_slows_to }
-import ./helpers/rig { Rig }
-import ./helpers/scales { range_of, response_samples, usual_move, usual_speed }
-import ./helpers/trips { Trip }
+import ../helpers/drawn { motion_rig, spread }
+import ../helpers/machines { usual_settings, winch }
+import ../helpers/measures { Calm, lowest }
+import ../helpers/models { noise_that_slows_to }
+import ../helpers/rig { Rig }
+import ../helpers/scales { range_of, response_samples, usual_move, usual_speed }
+import ../helpers/trips { Trip }
 
 const sluggish_winch = Settings { ..winch, max_command_rate: 200.0 }
 

@@ -1,13 +1,14 @@
-// Speed limits that are changed while a move is under way.
+// Speed limits that are changed while a move is under way. lowering.tests has the harder cases of
+// slowing down.
 
 import adrc { Settings }
 import random
-import ./helpers/drawn { limited_rig, spread }
-import ./helpers/machines { heater, limited_winch, winch }
-import ./helpers/measures { highest, largest_step, lowest }
-import ./helpers/rig { Rig, timed_step }
-import ./helpers/scales { limit_toward, response_samples }
-import ./helpers/trips { Trip, dragged_winch, heat }
+import ../helpers/drawn { limited_rig, spread }
+import ../helpers/machines { heater, limited_winch, winch }
+import ../helpers/measures { highest, largest_step, lowest }
+import ../helpers/rig { Rig, timed_step }
+import ../helpers/scales { limit_toward, response_samples }
+import ../helpers/trips { Trip, dragged_winch, heat }
 
 // A lift to 30 m, whose rise limit is 0.2 from 10 s to 20 s.
 fn creeping_lift(settings: Settings, is_set_each_time: Bool = false) -> Trip {
