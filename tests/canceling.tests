@@ -1,7 +1,7 @@
 import adrc { Settings }
 import random
 import ./helpers/drawn { drawn_machine, drawn_strength_ratio, spread }
-import ./helpers/machines { gimbal, usual_settings, winch }
+import ./helpers/machines { usual_settings }
 import ./helpers/measures { Calm }
 import ./helpers/rig { Rig }
 import ./helpers/scales { range_of, response_samples, usual_move }
@@ -86,33 +86,10 @@ test "any machine cancels a load, with a rough strength and a tight rate limit" 
   expect rig.controller.disturbance().is_near(rig.process.load, 1e-3 * reach)
 }
 
-test "a winch that's half as strong as it's told stops swinging under a tight rate limit" {
-  var rig = Rig(Settings { ..winch, max_command_rate: 100.0 }, strength_ratio: 0.5)
-  rig.process.load = -343.35
-  rig.run(target: 0.0, samples: 15_000)
-  expect rig.run(target: 0.0, samples: 5000).all(height => height.is_near(0.0, 1e-6))
-}
-
-test "a gimbal that's half as strong as it's told stops swinging under a tight rate limit" {
-  var rig = Rig(Settings { ..gimbal, max_command_rate: 1.0 }, strength_ratio: 0.5)
-  rig.process.load = 0.2
-  rig.run(target: 0.0, samples: 10_000)
-  expect rig.run(target: 0.0, samples: 5000).all(angle => angle.is_near(0.0, 1e-6))
-}
-
 test "a third-order process stops swinging under a tight rate limit" {
   var rig = Rig(Settings { ..usual_settings(3), max_command_rate: 0.2 })
   rig.process.load = 0.3
   expect settles_at_zero(edit rig, seconds: 100)
-}
-
-// This one swings without end if a correction's terms may each use a third of the rate limit.
-test "a process that's twice as strong as it's told stops swinging, with a slow observer" {
-  slow = Settings { ..usual_settings(2), sample_period: 0.035, observer_speed: 4.0 }
-  var rig = Rig(Settings { ..slow, max_command_rate: 0.5 }, strength_ratio: 2.0)
-  rig.process.load = each(0.23, 0.27)
-  rig.run(target: 0.0, samples: 5000)
-  expect rig.run(target: 0.0, samples: 1000).all(output => output.is_near(0.0, 1e-6))
 }
 
 test "an input that works backward is controlled" {

@@ -1,7 +1,9 @@
+// A command that's held back by its size limits or its rate limit.
+
 import adrc { Settings }
-import ./helpers/machines { usual_settings }
-import ./helpers/measures { reversals }
-import ./helpers/rig { Rig }
+import ../helpers/machines { gimbal, usual_settings, winch }
+import ../helpers/measures { reversals }
+import ../helpers/rig { Rig }
 
 test "a command that's held back by its limits doesn't disturb the estimate" {
   var rig = Rig(Settings { ..usual_settings(each(1..=3)), max_command_rate: 0.2 })
@@ -70,4 +72,27 @@ test "a one-way actuator leaves the limit that it starts at" {
   }
 
   expect rig.process.output().is_near(8.0, 1e-6)
+}
+
+test "a winch that's half as strong as it's told stops swinging under a tight rate limit" {
+  var rig = Rig(Settings { ..winch, max_command_rate: 100.0 }, strength_ratio: 0.5)
+  rig.process.load = -343.35
+  rig.run(target: 0.0, samples: 15_000)
+  expect rig.run(target: 0.0, samples: 5000).all(height => height.is_near(0.0, 1e-6))
+}
+
+test "a gimbal that's half as strong as it's told stops swinging under a tight rate limit" {
+  var rig = Rig(Settings { ..gimbal, max_command_rate: 1.0 }, strength_ratio: 0.5)
+  rig.process.load = 0.2
+  rig.run(target: 0.0, samples: 10_000)
+  expect rig.run(target: 0.0, samples: 5000).all(angle => angle.is_near(0.0, 1e-6))
+}
+
+// This one swings without end if a correction's terms may each use a third of the rate limit.
+test "a process that's twice as strong as it's told stops swinging, with a slow observer" {
+  slow = Settings { ..usual_settings(2), sample_period: 0.035, observer_speed: 4.0 }
+  var rig = Rig(Settings { ..slow, max_command_rate: 0.5 }, strength_ratio: 2.0)
+  rig.process.load = each(0.23, 0.27)
+  rig.run(target: 0.0, samples: 5000)
+  expect rig.run(target: 0.0, samples: 1000).all(output => output.is_near(0.0, 1e-6))
 }

@@ -1,13 +1,13 @@
 // A new target and new command limits that come at about the same time.
 
 import random { Rng }
-import ./helpers/drawn { drawn_limits, motion_rig, spread }
-import ./helpers/machines { winch }
-import ./helpers/measures { Calm, allowed_overshoot, highest, lowest }
-import ./helpers/models { stopping_point }
-import ./helpers/rig { Rig, edge_limits_toward }
-import ./helpers/scales { response_samples, usual_move }
-import ./helpers/trips { Trip }
+import ../helpers/drawn { drawn_limits, motion_rig, spread }
+import ../helpers/machines { winch }
+import ../helpers/measures { Calm, allowed_overshoot, highest, lowest }
+import ../helpers/models { stopping_point }
+import ../helpers/rig { Rig, edge_limits_toward }
+import ../helpers/scales { response_samples, usual_move }
+import ../helpers/trips { Trip }
 
 // The winch sets off for a target, and is called back to 0 at 0.5 s. It gets these limits `delay`
 // samples after that.

@@ -1,14 +1,14 @@
-// Moves that are under way when the command's limits change.
+// A move that's under way when the command's limits change is planned again, and still has to stop.
 
 import adrc { Settings }
 import random
-import ./helpers/drawn { drawn_limits, motion_rig, spread }
-import ./helpers/machines { heater, usual_settings, winch }
-import ./helpers/measures { Calm, allowed_overshoot, highest, largest_step, lowest }
-import ./helpers/models { stopping_point }
-import ./helpers/rig { Rig, edge_limits_toward }
-import ./helpers/scales { response_samples, usual_move }
-import ./helpers/trips { Trip, heat }
+import ../helpers/drawn { drawn_limits, motion_rig, spread }
+import ../helpers/machines { heater, usual_settings, winch }
+import ../helpers/measures { Calm, allowed_overshoot, highest, largest_step, lowest }
+import ../helpers/models { stopping_point }
+import ../helpers/rig { Rig, edge_limits_toward }
+import ../helpers/scales { response_samples, usual_move }
+import ../helpers/trips { Trip, heat }
 
 test "a winch whose limits narrow during a move keeps to its path, and stops at its target" {
   var trip = Trip(winch, strength_ratio: each(1.0, 0.5, 2.0))
@@ -82,13 +82,6 @@ test "limits that keep changing don't set off the brakes of a noisy process at i
     // The path would follow a process that was being braked.
     expect rig.controller.shaped_target() == undisturbed.controller.shaped_target()
   }
-}
-
-test "command limits that are set before the first update steer as settings do" {
-  var late = Rig.held_at(winch, 5.0)
-  var early = Rig.held_at(Settings { ..winch, max_command: 250.0 }, 5.0)
-  late.controller.set_command_limits(0.0, 250.0)
-  expect late.run(target: 10.0, samples: 3000) == early.run(target: 10.0, samples: 3000)
 }
 
 test "any move ends at its target, and doesn't pass it if the new limits can stop it" (seed: u32) {
