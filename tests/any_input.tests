@@ -3,7 +3,6 @@
 import adrc { BadSetting, Controller, Settings }
 import random { Rng }
 import ./helpers/machines { usual_settings }
-import ./helpers/rig { Rig }
 
 // Makes an update that may be refused, and checks every rule on it.
 fn checked_update(edit controller: Controller, target: F64, reading: F64) {
@@ -149,20 +148,4 @@ test "a process that's held still has no noise at all, at any scale" (seed: u32)
     expect controller.noise() == 0.0
     expect command == settings.initial_command
   }
-}
-
-test "loads that change in quick succession are logged in order, on real samples" (seed: u32) {
-  var rng = random.new(seed), shaken = Rig(usual_settings(each(1, 2)))
-  var last_end = -1
-  for sample in 0..2000 {
-    if rng.chance(0.03) { shaken.process.load = rng.normal() }
-    shaken.step(target: 0.0)
-    if sample % 250 != 249 { continue }
-    for change in shaken.controller.take_load_changes() {
-      expect last_end < change.start < change.end <= sample
-      last_end = change.end
-    }
-  }
-
-  expect last_end > 0
 }

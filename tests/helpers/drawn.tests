@@ -8,6 +8,10 @@ import ./scales { range_of, usual_speed }
 // A number from `low` to `high`, with each power of ten as likely as any other.
 pub fn spread(edit rng: Rng, low: F64, high: F64) -> F64 { low * (high / low).pow(rng.float()) }
 
+pub fn either_way(edit rng: Rng) -> F64 {
+  if rng.chance(0.5) { 1.0 } else { -1.0 }
+}
+
 // A machine in any units, tuned much as README.md advises, with no rate limit. Its command may be
 // one-way, and starts in the middle of its range.
 pub fn drawn_machine(edit rng: Rng, order: Int) -> Settings {
