@@ -1,8 +1,11 @@
+// A steady load has to be found and canceled, even with a rough strength.
+
 import adrc { Settings }
 import random
 import ./helpers/drawn { drawn_machine, drawn_strength_ratio, spread }
 import ./helpers/machines { usual_settings }
 import ./helpers/measures { Calm }
+import ./helpers/models { noise_that_slows_to }
 import ./helpers/rig { Rig }
 import ./helpers/scales { range_of, response_samples, usual_move }
 
@@ -147,4 +150,28 @@ test "a heater with a slow, coarse sensor holds its temperature when a door is o
 
   expect temperature.is_near(80.0, 0.25)
   expect heater.load_changes().map(change => change.start / 100) == [50]
+}
+
+test "a load is canceled under noise" {
+  var rig = Rig(usual_settings(each(1, 2)))
+  rig.noise = 0.03
+  rig.process.load = 0.5
+  outputs = rig.run(target: 1.0, samples: 3000)
+  expect outputs[1000..].all(output => output.is_near(1.0, 0.05))
+}
+
+test "a load is canceled under noise that floors the observer, with a rough strength" (seed: u32) {
+  order = each(1..=2)
+  var rng = random.new(seed)
+  settings = drawn_machine(edit rng, order)
+  var rig = Rig(settings, drawn_strength_ratio(edit rng, order)).reseeded(edit rng)
+  rig.noise = 2.0 * noise_that_slows_to(settings, settings.min_observer_speed)
+  rig.process.load = 0.6 * (rng.float() - 0.5) * range_of(settings) - settings.initial_command
+  samples = response_samples(settings, 40.0)
+  rig.run(target: 0.0, samples)
+  errors = rig.run(target: 0.0, samples).map(output => output / rig.noise)
+
+  // It's centered on the target, and shakes less than its readings do.
+  expect (errors.sum() / F64(samples)).abs() < 0.2
+  expect errors.sum(error => error * error) / F64(samples) < 1.0
 }

@@ -1,10 +1,34 @@
-// Readings that the sensor can't really give.
+// Targets and readings that are refused: bad numbers, and readings that the sensor can't give.
 
 import adrc { Controller, Settings }
-import ./helpers/machines { gimbal, heater, limited_winch }
+import ./helpers/machines { gimbal, heater, limited_winch, usual_settings }
 import ./helpers/measures { highest, lowest }
 import ./helpers/rig { Rig }
 import ./helpers/trips { Trip }
+
+test "a refused update changes nothing" {
+  var rig = Rig(usual_settings(2)), undisturbed = copy rig
+  rig.run(target: 1.0, samples: 10)
+  bad = each(F64.nan(), F64.infinity(), F64.min_value())
+  expect rig.controller.update(bad, 0.0) fails :target
+  expect rig.controller.update(0.0, bad) fails :reading
+  expect rig.run(target: 1.0, samples: 10) == undisturbed.run(target: 1.0, samples: 20)[10..]
+}
+
+test "an input is too large from 1e100 times what a command of 1 does in a sample" {
+  good = usual_settings(2)
+  var controller = Controller(good)
+  limit = each(1e100, -1e100) * good.input_strength * good.sample_period * good.sample_period
+  expect controller.update(1.001 * limit, 0.0) fails :target
+  expect controller.update(0.0, 1.001 * limit) fails :reading
+  expect controller.update(0.999 * limit, 0.999 * limit) succeeds
+}
+
+test "a refused input says what's wrong" {
+  expect "{adrc.BadInput.target}" == "the target is NaN, infinite or too large to compute with"
+  expect "{adrc.BadInput.reading}"
+    == "the reading is NaN, infinite, too large to compute with or outside its range"
+}
 
 const screened_winch = Settings { ..limited_winch, min_reading: -1.0, max_reading: 50.0 }
 

@@ -1,6 +1,7 @@
+// Settings that a controller can't be made from.
+
 import adrc { Controller, Settings }
 import ./helpers/machines { usual_settings }
-import ./helpers/rig { Rig }
 
 const good = usual_settings(2)
 
@@ -84,26 +85,6 @@ test "settings whose gains would overflow or vanish are refused" {
   expect Controller(Settings { ..good, response_speed: 1e-200 }) fails :out_of_scale
 }
 
-test "a refused update changes nothing" {
-  var rig = Rig(good), undisturbed = Rig(good)
-  rig.run(target: 1.0, samples: 10)
-  bad = each(F64.nan(), F64.infinity(), F64.min_value())
-  expect rig.controller.update(bad, 0.0) fails :target
-  expect rig.controller.update(0.0, bad) fails :reading
-  expect rig.run(target: 1.0, samples: 10) == undisturbed.run(target: 1.0, samples: 20)[10..]
-}
-
-test "an input is too large from 1e100 times what a command of 1 does in a sample" {
-  var controller = Controller(good)
-  limit = each(1e100, -1e100) * good.input_strength * good.sample_period * good.sample_period
-  expect controller.update(1.001 * limit, 0.0) fails :target
-  expect controller.update(0.0, 1.001 * limit) fails :reading
-  expect controller.update(0.999 * limit, 0.999 * limit) succeeds
-}
-
-test "a refusal says what's wrong" {
+test "a refused setting says what's wrong" {
   expect "{adrc.BadSetting.order}" == "order must be from 1 to 6"
-  expect "{adrc.BadInput.target}" == "the target is NaN, infinite or too large to compute with"
-  expect "{adrc.BadInput.reading}"
-    == "the reading is NaN, infinite, too large to compute with or outside its range"
 }
