@@ -41,14 +41,10 @@ test "the highest order cancels a load that takes most of its command" {
 
 test "any order that's accepted cancels a load that its actuator can hold" (seed: u32) {
   var rng = random.new(seed)
-
   rate = if rng.chance(0.3) { F64.infinity() } else { 10.0.pow(rng.float()) }
   load = 0.9 * (2.0 * rng.float() - 1.0)
-  for order in 1..=20 {
-    var rig = Rig(Settings { ..usual_settings(order), max_command_rate: rate }) catch :order {
-      continue
-    }
-
+  for order in 1..=6 {
+    var rig = Rig(Settings { ..usual_settings(order), max_command_rate: rate })
     rig.process.load = load
     expect settles_at_zero(edit rig, seconds: 400)
   }

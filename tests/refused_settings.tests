@@ -25,7 +25,7 @@ test "a bad order is refused" {
 }
 
 test "an order that's too high to hold a heavy load is refused" {
-  expect Controller(usual_settings(each(7..=17))) fails :order
+  expect Controller(usual_settings(each(7..=20))) fails :order
 }
 
 test "a bad strength is refused" {
