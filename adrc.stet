@@ -50,6 +50,8 @@ pub type Controller {
 
   // How much noise may shake the estimate, in the command's units. New limits don't change it.
   allowed_jitter: F64,
+
+  // The share of an error that's removed in each sample, at the response speed.
   response_pace: F64,
   order: Order,
   actuator: Actuator,
