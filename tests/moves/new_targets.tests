@@ -130,7 +130,7 @@ test "an oven isn't run flat out by a target that's wrong for one sample" {
   expect rig.run(target: 80.0, samples: 5000).all(temperature => temperature.is_near(80.0, 1.0))
 }
 
-// NOTES.md quotes this.
+// README.md quotes this.
 test "an oven isn't braked hard for a mistyped target that's put back quickly" {
   (put_back_at, from, peak) = each((515.0, 88.2, 95.4), (525.0, 95.3, 96.5))
   var trip = Trip(heater, start: 80.0)

@@ -79,7 +79,7 @@ test "a limit on rising alone doesn't slow a fall" {
   }
 }
 
-// README.md quotes these.
+// NOTES.md quotes these.
 test "noise shakes a cruise, but doesn't bias it or get logged" {
   (noise, most) = each((0.0001, 1.002), (0.001, 1.02), (0.005, 1.05))
   var trip = Trip(limited_winch)
